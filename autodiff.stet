@@ -6,7 +6,7 @@
 
 pub module
 
-part functions
+part functions, forward
 
 must only panic explicitly
 

@@ -1,0 +1,48 @@
+// Forward mode. Each number carries its own derivative along with it.
+
+part of autodiff
+
+// A value, and its rate of change as the inputs move. A constant has no rate, which differs from a
+// rate of 0: the operations on a constant aren't differentiated at all, just as they aren't on a
+// tape.
+pub type Dual { primal: F64, rate: F64? }
+
+// An input that moves at the given rate. At a rate of 0 it's held constant. Give several inputs a
+// rate to get the derivative in that direction.
+pub fn Dual.new(value: F64, rate: F64) -> Dual {
+  Dual { primal: value, rate: if rate == 0.0 { none } else { rate } }
+}
+
+// The derivative of this number, in the direction that the inputs move.
+pub fn Dual.slope(self) -> F64 { @rate else 0.0 }
+
+pub Dual is Scalar {
+  fn value(self) -> F64 { @primal }
+}
+
+// The mode whose numbers are Duals.
+pub data Forward {}
+
+pub Forward is Mode {
+  Number = Dual
+
+  fn constant(self, value: F64) -> Dual { Dual { primal: value, rate: none } }
+
+  fn primitive(edit self, value: F64, partials: [(Dual, F64)]) -> Dual {
+    var total: F64? = none
+    for (operand, partial) in partials {
+      if operand.rate is some(rate) { total = (total else 0.0) + partial * rate }
+    }
+
+    Dual { primal: value, rate: total }
+  }
+}
+
+pub data Derivative { value: F64, slope: F64 }
+
+// Differentiates a function of one number, in one forward pass.
+pub fn derivative<E>(f: fn(edit Forward, Dual) -> Dual fails E, at: F64) -> Derivative fails E {
+  var forward = Forward {}
+  output = f(edit forward, Dual(at, 1.0))
+  Derivative { value: output.value(), slope: output.slope() }
+}
