@@ -6,7 +6,7 @@
 
 pub module
 
-part functions, forward
+part functions, forward, reverse
 
 must only panic explicitly
 

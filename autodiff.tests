@@ -1,3 +1,7 @@
+import runtime
+import sim
+import tasks
+
 // (x² + 3) / y - 2xy
 fn rational<M: Mode>(edit m: M, inputs: [M.Number]) -> M.Number {
   (x, y) = (inputs[0], inputs[1])
@@ -51,4 +55,81 @@ fn refuse_negative<M: Mode>(edit m: M, x: M.Number) -> M.Number {
 test "a function's own failure reaches the caller" {
   expect evaluate((edit m, xs) => refuse_negative(edit m, xs[0]), [-1.0]) fails Negative {}
   expect derivative(refuse_negative, -1.0) fails Negative {}
+  expect gradient((edit m, xs) => refuse_negative(edit m, xs[0]), [-1.0]) fails Negative {}
+}
+
+test "reverse mode gives the value and every slope" {
+  expect gradient(rational, [3.0, 4.0]) == Gradient { value: -21.0, slopes: [-6.5, -6.75] }
+  expect gradient((edit m, xs) => cubic(edit m, xs[0]), [2.0]).slopes == [11.0]
+  expect gradient((edit _, xs) => xs[1], [3.0, 4.0, 5.0]).slopes == [0.0, 1.0, 0.0]
+  expect gradient((edit m, _) => m.constant(7.0), [3.0]) == Gradient { value: 7.0, slopes: [0.0] }
+  expect gradient((edit m, xs) => m.sum(xs), []) == Gradient { value: 0.0, slopes: [] }
+}
+
+test "reverse mode differentiates through a user's primitive" {
+  found = gradient((edit m, xs) => blend(edit m, xs[0], xs[1], xs[2]), [2.0, 10.0, 0.25])
+  expect found == Gradient { value: 4.0, slopes: [0.75, 0.25, 8.0] }
+}
+
+test "a tape can be swept for several outputs, and go on recording" {
+  var tape = Tape()
+  x = tape.input(3.0)
+  square = tape.square(x)
+  expect tape.slopes(square, [x]) == [6.0]
+
+  y = tape.input(5.0)
+  product = tape.mul(square, y)
+  expect tape.slopes(product, [y, x, square]) == [9.0, 30.0, 5.0]
+  expect tape.slopes(square, [x, y]) == [6.0, 0.0]
+}
+
+test "work on constants isn't recorded" {
+  var tape = Tape()
+  x = tape.input(3.0)
+  six = tape.mul(tape.constant(2.0), tape.constant(3.0))
+  expect tape.size() == 1
+  _ = tape.mul(six, x)
+  expect tape.size() == 2 and tape.links.size == 1
+}
+
+// There are 2^1000 paths from the output to the input.
+test "a number that's used many times is swept once" {
+  found = gradient(
+    (edit m, xs) => {
+      var x = xs[0]
+      for _ in 0..1000 { x = m.add(x, x) }
+      x
+    },
+    [1.0],
+  )
+
+  expect found.slopes == [F64(2).powi(1000)]
+}
+
+// Returns the message that f panics with.
+fn panic_of(f: concurrent fn() -> List<F64>) -> Text? {
+  sim.allow_panics(1)
+  _ = tasks.isolated(f) catch _ { return runtime.last_stop()?.message }
+  none
+}
+
+test "a tape refuses a variable that it didn't record" {
+  var tape = Tape(), other = Tape()
+  own = tape.input(1.0)
+  same_position = other.input(2.0)
+  past_the_end = other.input(1.0)
+  foreign = each(same_position, past_the_end)
+
+  refusal = "this Variable was recorded on another tape"
+  expect panic_of(() => tape.slopes(foreign, [own])) == refusal
+  expect panic_of(() => tape.slopes(own, [foreign])) == refusal
+  expect panic_of(() => gradient((edit m, xs) => m.add(xs[0], foreign), [1.0]).slopes) == refusal
+}
+
+test "a tape has no slope with respect to a constant" {
+  var tape = Tape()
+  two = tape.constant(2.0)
+  product = tape.mul(two, tape.input(3.0))
+  refusal = "a slope is with respect to an input, not a constant"
+  expect panic_of(() => tape.slopes(product, [two])) == refusal
 }

@@ -1,0 +1,93 @@
+// Reverse mode. A tape records how each number was made from earlier ones, and one sweep back over
+// it gives an output's slope with respect to every input.
+
+part of autodiff
+
+// A number on a tape. A constant has no position, since it isn't recorded.
+pub type Variable { primal: F64, position: Size? }
+
+pub Variable is Scalar {
+  fn value(self) -> F64 { @primal }
+}
+
+// The partial derivative of the number at position `target` with respect to one of its operands.
+type Link { target: Size, operand: Size, partial: F64 }
+
+// The mode whose numbers are Variables. The links are in the order of their targets. The values are
+// kept only to recognize a Variable that belongs to another tape.
+pub type Tape { values: List<F64>, links: List<Link> }
+  claim every link in @links { link.operand < link.target < @values.size }
+
+pub fn Tape.new() -> Tape { Tape { values: [], links: [] } }
+
+// The number of inputs and operations that have been recorded.
+pub fn Tape.size(self) -> Size { @values.size }
+
+// Records a number to differentiate with respect to.
+pub fn Tape.input(edit self, value: F64) -> Variable {
+  @values.push(value)
+  Variable { primal: value, position: @values.size - 1 }
+}
+
+pub Tape is Mode {
+  Number = Variable
+
+  fn constant(self, value: F64) -> Variable { Variable { primal: value, position: none } }
+
+  fn primitive(edit self, value: F64, partials: [(Variable, F64)]) -> Variable {
+    target = @values.size
+    links_before = @links.size
+    for (variable, partial) in partials {
+      if @position_of(variable) is some(operand) { @links.push(Link { target, operand, partial }) }
+    }
+
+    if @links.size == links_before { @constant(value) } else { @input(value) }
+  }
+}
+
+// Returns the output's partial derivative with respect to each of the inputs, in one sweep. The
+// tape is unchanged, so you can ask about another output, or record more.
+pub fn Tape.slopes(self, output: Variable, inputs: [Variable]) -> List<F64> {
+  adjoints = @sweep(output)
+  inputs.map(input => {
+    position = @position_of(input) else panic("a slope is with respect to an input, not a constant")
+    adjoints[position] else 0.0
+  })
+}
+
+// Returns the output's slope with respect to each recorded number, or none if the output wasn't
+// made from it. That differs from 0, which would turn the infinite partial of unused work into a
+// NaN.
+fn Tape.sweep(self, output: Variable) -> List<F64?> {
+  var adjoints = List<F64?>.filled(@values.size, none)
+  if @position_of(output) is some(position) { adjoints[position] = 1.0 }
+
+  for link in reverse @links {
+    adjoint = adjoints[link.target] else continue
+    adjoints[link.operand] = (adjoints[link.operand] else 0.0) + link.partial * adjoint
+  }
+
+  adjoints
+}
+
+// Returns where a variable is recorded, or none for a constant.
+fn Tape.position_of(self, variable: Variable) -> Size? {
+  position = try variable.position
+  if position >= @values.size or @values[position].bits() != variable.primal.bits() {
+    panic("this Variable was recorded on another tape")
+  }
+
+  position
+}
+
+// `slopes[i]` is the partial derivative with respect to input i.
+pub data Gradient { value: F64, slopes: List<F64> }
+
+// Differentiates a function of many numbers, with one call of it and one sweep.
+pub fn gradient<E>(f: fn(edit Tape, [Variable]) -> Variable fails E, at: [F64]) -> Gradient
+    fails E {
+  var tape = Tape()
+  inputs = at.map(value => tape.input(value))
+  output = f(edit tape, inputs)
+  Gradient { value: output.value(), slopes: tape.slopes(output, inputs) }
+}
