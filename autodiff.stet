@@ -6,7 +6,7 @@
 
 pub module
 
-part functions, forward, reverse
+part functions, forward, reverse, jacobian
 
 must only panic explicitly
 

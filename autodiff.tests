@@ -1,6 +1,4 @@
-import runtime
-import sim
-import tasks
+import ./tests/helpers { panic_of }
 
 // (x² + 3) / y - 2xy
 fn rational<M: Mode>(edit m: M, inputs: [M.Number]) -> M.Number {
@@ -104,13 +102,6 @@ test "a number that's used many times is swept once" {
   )
 
   expect found.slopes == [F64(2).powi(1000)]
-}
-
-// Returns the message that f panics with.
-fn panic_of(f: concurrent fn() -> List<F64>) -> Text? {
-  sim.allow_panics(1)
-  _ = tasks.isolated(f) catch _ { return runtime.last_stop()?.message }
-  none
 }
 
 test "a tape refuses a variable that it didn't record" {

@@ -1,0 +1,46 @@
+// Jacobians, for functions that return several numbers.
+
+part of autodiff
+
+// `rows[i][j]` is the partial derivative of output i with respect to input j.
+pub data Jacobian { values: List<F64>, rows: List<List<F64>> }
+
+// Calls f once for each input, so it suits a function with few inputs. f has to compute the same
+// thing each time.
+pub fn forward_jacobian<E>(f: fn(edit Forward, [Dual]) -> List<Dual> fails E, at: [F64]) -> Jacobian
+    fails E {
+  var forward = Forward {}
+  first = f(edit forward, moving_only(at, 0))
+  values = first.map(output => output.value())
+  var rows = first.map(_ => List.filled(at.size, 0.0))
+
+  for column in 0..at.size {
+    outputs = if column == 0 { first } else { f(edit forward, moving_only(at, column)) }
+    if outputs.size != rows.size {
+      panic("the function's number of outputs changed between calls")
+    }
+
+    for row, output in outputs { rows[row][column] = output.slope() }
+  }
+
+  Jacobian { values, rows }
+}
+
+// Makes the inputs for one column of a Jacobian.
+fn moving_only(at: [F64], column: Size) -> List<Dual> {
+  List.filled_by(at.size, i => Dual(at[i], if i == column { 1.0 } else { 0.0 }))
+}
+
+// Calls f once, and sweeps its tape once for each output, so it suits a function with few outputs.
+pub fn reverse_jacobian<E>(
+  f: fn(edit Tape, [Variable]) -> List<Variable> fails E,
+  at: [F64],
+) -> Jacobian fails E {
+  var tape = Tape()
+  inputs = at.map(value => tape.input(value))
+  outputs = f(edit tape, inputs)
+  Jacobian {
+    values: outputs.map(output => output.value()),
+    rows: outputs.map(output => tape.slopes(output, inputs)),
+  }
+}

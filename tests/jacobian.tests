@@ -1,0 +1,62 @@
+import autodiff { Jacobian, Mode, forward_jacobian, reverse_jacobian }
+import ./helpers { panic_of }
+
+// Its outputs include a repeat, an input and a constant.
+fn mixed<M: Mode>(edit m: M, inputs: [M.Number]) -> List<M.Number> {
+  (x, y, z) = (inputs[0], inputs[1], inputs[2])
+  product = m.mul(x, y)
+  [product, m.div(product, z), product, y, m.constant(9.0)]
+}
+
+test "both modes give a row for each output and a column for each input" {
+  expected = Jacobian {
+    values: [6.0, 1.5, 6.0, 3.0, 9.0],
+    rows: [[3.0, 2.0, 0.0], [0.75, 0.5, -0.375], [3.0, 2.0, 0.0], [0.0, 1.0, 0.0], [0.0, 0.0, 0.0]],
+  }
+
+  expect forward_jacobian(mixed, [2.0, 3.0, 4.0]) == expected
+  expect reverse_jacobian(mixed, [2.0, 3.0, 4.0]) == expected
+}
+
+test "a function with no inputs still has its values" {
+  expected = Jacobian { values: [9.0], rows: [[]] }
+  expect forward_jacobian((edit m, _) => [m.constant(9.0)], []) == expected
+  expect reverse_jacobian((edit m, _) => [m.constant(9.0)], []) == expected
+}
+
+test "a function with no outputs has no rows" {
+  expected = Jacobian { values: [], rows: [] }
+  expect forward_jacobian((edit _, _) => [], [1.0, 2.0]) == expected
+  expect reverse_jacobian((edit _, _) => [], [1.0, 2.0]) == expected
+}
+
+fn counted<M: Mode>(edit m: M, inputs: [M.Number], edit calls: Int) -> List<M.Number> {
+  calls += 1
+  mixed(edit m, inputs)
+}
+
+test "forward mode calls the function once for each input, and reverse mode once in all" {
+  var forward_calls = 0, reverse_calls = 0
+  _ = forward_jacobian((edit m, xs) => counted(edit m, xs, edit forward_calls), [2.0, 3.0, 4.0])
+  _ = reverse_jacobian((edit m, xs) => counted(edit m, xs, edit reverse_calls), [2.0, 3.0, 4.0])
+  expect forward_calls == 3 and reverse_calls == 1
+}
+
+test "forward mode refuses a function whose number of outputs changes" {
+  first_size = each(0, 2)
+  message = panic_of(() => {
+    var size = first_size
+    forward_jacobian((edit _, xs) => copy xs[..replace(edit size, 1)], [1.0, 2.0])
+  })
+
+  expect message == "the function's number of outputs changed between calls"
+}
+
+data Unreachable {}
+
+fn refuse<M: Mode>(edit _m: M, _inputs: [M.Number]) -> List<M.Number> { fail Unreachable {} }
+
+test "a function's own failure reaches the caller of either Jacobian" {
+  expect forward_jacobian(refuse, [1.0]) fails Unreachable {}
+  expect reverse_jacobian(refuse, [1.0]) fails Unreachable {}
+}
