@@ -42,3 +42,115 @@ pub fn Mode.sum(edit self, terms: [Self.Number]) -> Self.Number {
   for term in terms { total = @add(total, term) }
   total
 }
+
+// Powers and logarithms.
+
+pub fn Mode.sqrt(edit self, x: Self.Number) -> Self.Number {
+  root = x.value().sqrt()
+  @primitive(root, [(x, 0.5 / root)])
+}
+
+// Raises x, which may be negative, to a whole power.
+pub fn Mode.powi(edit self, x: Self.Number, exponent: Int) -> Self.Number {
+  power = x.value().powi(exponent)
+
+  // Dividing by x would lose the slope at 0, and subtracting from the least Int would overflow.
+  one_power_less = match exponent {
+    0 => 0.0
+    1.. => x.value().powi(exponent - 1)
+    else => power / x.value()
+  }
+
+  @primitive(power, [(x, F64(exponent) * one_power_less)])
+}
+
+// The base may be negative only if the exponent is a whole number, and a constant.
+pub fn Mode.pow(edit self, base: Self.Number, exponent: Self.Number) -> Self.Number {
+  (x, y) = (base.value(), exponent.value())
+  power = x.pow(y)
+
+  // y - 1 is rounded, so dividing is more accurate, unless the power has overflowed or underflowed.
+  is_normal = power.is_finite() and power.abs() >= F64.smallest_normal()
+  by_base = if y == 0.0 { 0.0 } else if is_normal { y * (power / x) } else { y * x.pow(y - 1.0) }
+
+  // 0 to any positive power is 0, where the formula would give 0 times infinity.
+  by_exponent = if x == 0.0 and y > 0.0 { 0.0 } else { power * x.ln() }
+  @primitive(power, [(base, by_base), (exponent, by_exponent)])
+}
+
+pub fn Mode.exp(edit self, x: Self.Number) -> Self.Number {
+  power = x.value().exp()
+  @primitive(power, [(x, power)])
+}
+
+// exp(x) - 1, which stays accurate near 0.
+pub fn Mode.expm1(edit self, x: Self.Number) -> Self.Number {
+  @primitive(x.value().expm1(), [(x, x.value().exp())])
+}
+
+pub fn Mode.ln(edit self, x: Self.Number) -> Self.Number {
+  @primitive(x.value().ln(), [(x, 1.0 / x.value())])
+}
+
+// ln(1 + x), which stays accurate near 0.
+pub fn Mode.log1p(edit self, x: Self.Number) -> Self.Number {
+  @primitive(x.value().log1p(), [(x, 1.0 / (1.0 + x.value()))])
+}
+
+// Trigonometry, in radians.
+
+pub fn Mode.sin(edit self, x: Self.Number) -> Self.Number {
+  @primitive(x.value().sin(), [(x, x.value().cos())])
+}
+
+pub fn Mode.cos(edit self, x: Self.Number) -> Self.Number {
+  @primitive(x.value().cos(), [(x, -x.value().sin())])
+}
+
+pub fn Mode.tan(edit self, x: Self.Number) -> Self.Number {
+  tangent = x.value().tan()
+  @primitive(tangent, [(x, 1.0 + tangent * tangent)])
+}
+
+pub fn Mode.asin(edit self, x: Self.Number) -> Self.Number {
+  @primitive(x.value().asin(), [(x, asin_slope(x.value()))])
+}
+
+pub fn Mode.acos(edit self, x: Self.Number) -> Self.Number {
+  @primitive(x.value().acos(), [(x, -asin_slope(x.value()))])
+}
+
+// 1 - x² is factored, since it would lose digits near 1 and -1.
+fn asin_slope(x: F64) -> F64 { 1.0 / ((1.0 - x) * (1.0 + x)).sqrt() }
+
+pub fn Mode.atan(edit self, x: Self.Number) -> Self.Number {
+  @primitive(x.value().atan(), [(x, 1.0 / (1.0 + x.value() * x.value()))])
+}
+
+// The angle of the point (x, y), from -pi to pi.
+pub fn Mode.atan2(edit self, y: Self.Number, x: Self.Number) -> Self.Number {
+  // Dividing twice avoids the radius's square, which could overflow or underflow.
+  radius = x.value().hypot(y.value())
+  (by_y, by_x) = (x.value() / radius / radius, -y.value() / radius / radius)
+  @primitive(y.value().atan2(x.value()), [(y, by_y), (x, by_x)])
+}
+
+// The distance of the point (x, y) from the origin.
+pub fn Mode.hypot(edit self, x: Self.Number, y: Self.Number) -> Self.Number {
+  radius = x.value().hypot(y.value())
+  @primitive(radius, [(x, x.value() / radius), (y, y.value() / radius)])
+}
+
+pub fn Mode.sinh(edit self, x: Self.Number) -> Self.Number {
+  @primitive(x.value().sinh(), [(x, x.value().cosh())])
+}
+
+pub fn Mode.cosh(edit self, x: Self.Number) -> Self.Number {
+  @primitive(x.value().cosh(), [(x, x.value().sinh())])
+}
+
+pub fn Mode.tanh(edit self, x: Self.Number) -> Self.Number {
+  // The textbook's 1 - tanh² would round to 0 beyond about 19.
+  sech = 1.0 / x.value().cosh()
+  @primitive(x.value().tanh(), [(x, sech * sech)])
+}

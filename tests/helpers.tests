@@ -1,10 +1,32 @@
+import autodiff { Gradient, forward_jacobian, gradient }
 import runtime
 import sim
 import tasks
+import ./operations { Operation, apply }
 
 // Returns the message that f panics with.
 pub fn panic_of<R: Copy + Owned>(f: concurrent fn() -> R) -> Text? {
   sim.allow_panics(1)
   _ = tasks.isolated(f) catch _ { return runtime.last_stop()?.message }
   none
+}
+
+// Like ==, except that a NaN is the same as a NaN.
+pub fn is_same(a: F64, b: F64) -> Bool { a == b or (a.is_nan() and b.is_nan()) }
+
+pub fn are_same(xs: [F64], ys: [F64]) -> Bool {
+  xs.size == ys.size and every i in 0..xs.size { is_same(xs[i], ys[i]) }
+}
+
+// Whether two numbers differ by no more than a few roundings.
+pub fn is_close(found: F64, expected: F64) -> Bool {
+  found.is_near(expected, 4.0 * F64.epsilon() * expected.abs())
+}
+
+// Differentiates one operation in both modes, which have to agree exactly.
+pub fn differentiate(operation: Operation, a: F64, b: F64 = 0.0) -> Gradient {
+  backward = gradient((edit m, xs) => apply(edit m, operation, xs[0], xs[1]), [a, b])
+  forward = forward_jacobian((edit m, xs) => [apply(edit m, operation, xs[0], xs[1])], [a, b])
+  expect is_same(forward.values[0], backward.value) and are_same(forward.rows[0], backward.slopes)
+  backward
 }

@@ -1,0 +1,66 @@
+import autodiff { Mode, derivative }
+import ./helpers { differentiate, is_close }
+import ./operations { Operation, plain_value }
+
+// Estimates a slope from values alone, so it shares no formula with the package.
+fn measured_slope(f: fn(F64) -> F64, x: F64) -> F64 {
+  step = 1e-4
+  (8.0 * (f(x + step) - f(x - step)) - (f(x + 2.0 * step) - f(x - 2.0 * step))) / (12.0 * step)
+}
+
+test "each built-in function has F64's value, and the slopes that its values show" {
+  operation = each(Operation.all)
+  var points_in_domain = 0
+  for a in [-2.3, -0.6, 0.2, 0.7, 1.9] {
+    for b in [-1.7, 0.4, 3.1] {
+      value = plain_value(operation, a, b)
+      if value.is_nan() { continue }
+      points_in_domain += 1
+
+      found = differentiate(operation, a, b)
+      by_a = measured_slope(x => plain_value(operation, x, b), a)
+      by_b = measured_slope(x => plain_value(operation, a, x), b)
+      expect found.value == value
+      expect found.slopes[0].is_near(by_a, 1e-10 * (1.0 + by_a.abs()))
+      expect found.slopes[1].is_near(by_b, 1e-10 * (1.0 + by_b.abs()))
+    }
+  }
+
+  expect points_in_domain >= 9
+}
+
+// The long numbers were worked out to 60 digits, and then rounded.
+test "slopes stay accurate where the textbook's formula doesn't" {
+  expect is_close(differentiate(:div, 1e200, 1e200).slopes[1], -1e-200)
+  expect is_close(differentiate(:div, 1e-200, 1e-200).slopes[1], -1e200)
+  expect is_close(differentiate(:atan2, 3e200, 4e200).slopes[0], 1.6e-201)
+  expect is_close(differentiate(:atan2, 3e-200, 4e-200).slopes[1], -1.2e199)
+  expect is_close(differentiate(:hypot, 3e200, 4e200).slopes[0], 0.6)
+  expect is_close(differentiate(:tanh, 30.0).slopes[0], 3.502604305078608e-26)
+  expect is_close(differentiate(:expm1, -50.0).slopes[0], 1.9287498479639178e-22)
+  expect is_close(differentiate(:asin, 0.999999999).slopes[0], 22360.68009678968)
+  expect is_close(differentiate(:pow, 1e300, 0.1).slopes[0], 1.0000000000000039e-271)
+}
+
+test "a power's slope survives when the power itself underflows or overflows" {
+  expect is_close(differentiate(:pow, 1e-200, 2.0).slopes[0], 2e-200)
+  expect is_close(differentiate(:pow, 1e200, 2.0).slopes[0], 2e200)
+  expect derivative((edit m, x) => m.powi(x, 2), 1e-200).slope == 2e-200
+}
+
+test "a whole power has a slope at 0, and at a negative base" {
+  (x, exponent, slope) = each(
+    (0.0, 0, 0.0),
+    (0.0, 1, 1.0),
+    (0.0, 2, 0.0),
+    (-2.0, 0, 0.0),
+    (-2.0, 3, 12.0),
+    (-2.0, -1, -0.25),
+    (-1.0, Int.min_value(), -F64(Int.min_value())),
+  )
+
+  expect derivative((edit m, base) => m.powi(base, exponent), x).slope == slope
+  expect derivative((edit m, base) => m.pow(base, m.constant(F64(exponent))), x).slope == slope
+}
+
+expect differentiate(:pow, 0.0, 2.5).slopes == [0.0, 0.0]
