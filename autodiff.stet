@@ -53,3 +53,17 @@ pub fn evaluate<R: Owned, E>(f: fn(edit Floats, [F64]) -> R fails E, at: [F64]) 
   var floats = Floats {}
   f(edit floats, at)
 }
+
+// Both modes follow the next two rules, so that they agree on where there's no derivative.
+
+// An operation that's outside its domain has no slope, whatever its formula gives. That of ln(-2)
+// would be a plausible -0.5.
+fn partial_within_domain(value: F64, partial: F64) -> F64 {
+  if value.is_nan() { F64.nan() } else { partial }
+}
+
+// An infinite slope is reported as NaN. The modes add in different orders, so one of them can reach
+// infinity where the other reaches infinity minus infinity.
+fn finite_or_nan(slope: F64) -> F64 {
+  if slope.is_finite() { slope } else { F64.nan() }
+}

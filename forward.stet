@@ -14,7 +14,7 @@ pub fn Dual.new(value: F64, rate: F64) -> Dual {
 }
 
 // The derivative of this number, in the direction that the inputs move.
-pub fn Dual.slope(self) -> F64 { @rate else 0.0 }
+pub fn Dual.slope(self) -> F64 { finite_or_nan(@rate else 0.0) }
 
 pub Dual is Scalar {
   fn value(self) -> F64 { @primal }
@@ -31,7 +31,8 @@ pub Forward is Mode {
   fn primitive(edit self, value: F64, partials: [(Dual, F64)]) -> Dual {
     var total: F64? = none
     for (operand, partial) in partials {
-      if operand.rate is some(rate) { total = (total else 0.0) + partial * rate }
+      rate = operand.rate else continue
+      total = (total else 0.0) + partial_within_domain(value, partial) * rate
     }
 
     Dual { primal: value, rate: total }

@@ -38,7 +38,8 @@ pub Tape is Mode {
     target = @values.size
     links_before = @links.size
     for (variable, partial) in partials {
-      if @position_of(variable) is some(operand) { @links.push(Link { target, operand, partial }) }
+      operand = @position_of(variable) else continue
+      @links.push(Link { target, operand, partial: partial_within_domain(value, partial) })
     }
 
     if @links.size == links_before { @constant(value) } else { @input(value) }
@@ -51,7 +52,7 @@ pub fn Tape.slopes(self, output: Variable, inputs: [Variable]) -> List<F64> {
   adjoints = @sweep(output)
   inputs.map(input => {
     position = @position_of(input) else panic("a slope is with respect to an input, not a constant")
-    adjoints[position] else 0.0
+    finite_or_nan(adjoints[position] else 0.0)
   })
 }
 
