@@ -135,12 +135,6 @@ pub fn Mode.atan2(edit self, y: Self.Number, x: Self.Number) -> Self.Number {
   @primitive(y.value().atan2(x.value()), [(y, by_y), (x, by_x)])
 }
 
-// The distance of the point (x, y) from the origin.
-pub fn Mode.hypot(edit self, x: Self.Number, y: Self.Number) -> Self.Number {
-  radius = x.value().hypot(y.value())
-  @primitive(radius, [(x, x.value() / radius), (y, y.value() / radius)])
-}
-
 pub fn Mode.sinh(edit self, x: Self.Number) -> Self.Number {
   @primitive(x.value().sinh(), [(x, x.value().cosh())])
 }
@@ -153,4 +147,33 @@ pub fn Mode.tanh(edit self, x: Self.Number) -> Self.Number {
   // The textbook's 1 - tanh² would round to 0 beyond about 19.
   sech = 1.0 / x.value().cosh()
   @primitive(x.value().tanh(), [(x, sech * sech)])
+}
+
+// Functions with a kink.
+
+// The slope at 0 is 0, so that a search for a minimum can rest there.
+pub fn Mode.abs(edit self, x: Self.Number) -> Self.Number {
+  @primitive(x.value().abs(), [(x, x.value().sign())])
+}
+
+// The distance of the point (x, y) from the origin. As with abs, its slopes at the origin are 0.
+pub fn Mode.hypot(edit self, x: Self.Number, y: Self.Number) -> Self.Number {
+  radius = x.value().hypot(y.value())
+  (by_x, by_y) = if radius == 0.0 { (0.0, 0.0) } else { (x.value() / radius, y.value() / radius) }
+  @primitive(radius, [(x, by_x), (y, by_y)])
+}
+
+// Returns the smaller operand, with its derivatives. A tie goes to a, and a NaN gives NaN.
+pub fn Mode.min(edit self, a: Self.Number, b: Self.Number) -> Self.Number {
+  if a.value() <= b.value() { a } else if b.value() < a.value() { b } else { @unordered(a, b) }
+}
+
+// Returns the larger operand, with its derivatives. A tie goes to a, and a NaN gives NaN.
+pub fn Mode.max(edit self, a: Self.Number, b: Self.Number) -> Self.Number {
+  if a.value() >= b.value() { a } else if b.value() > a.value() { b } else { @unordered(a, b) }
+}
+
+// Returning the NaN itself would report a slope of 0 for the other operand.
+fn Mode.unordered(edit self, a: Self.Number, b: Self.Number) -> Self.Number {
+  @primitive(F64.nan(), [(a, F64.nan()), (b, F64.nan())])
 }

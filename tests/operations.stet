@@ -30,6 +30,9 @@ pub type Operation =
   | sinh
   | cosh
   | tanh
+  | abs
+  | min
+  | max
 
 // An operation with one operand ignores b.
 pub fn apply<M: Mode>(edit m: M, operation: Operation, a: M.Number, b: M.Number) -> M.Number {
@@ -61,6 +64,9 @@ pub fn apply<M: Mode>(edit m: M, operation: Operation, a: M.Number, b: M.Number)
     :sinh => m.sinh(a)
     :cosh => m.cosh(a)
     :tanh => m.tanh(a)
+    :abs => m.abs(a)
+    :min => m.min(a, b)
+    :max => m.max(a, b)
   }
 }
 
@@ -94,5 +100,8 @@ pub fn plain_value(operation: Operation, a: F64, b: F64) -> F64 {
     :sinh => a.sinh()
     :cosh => a.cosh()
     :tanh => a.tanh()
+    :abs => a.abs()
+    :min => if a == b { a } else { min(a, b) }
+    :max => if a == b { a } else { max(a, b) }
   }
 }
