@@ -10,12 +10,14 @@ pub data Jacobian { values: List<F64>, rows: List<List<F64>> }
 pub fn forward_jacobian<E>(f: fn(edit Forward, [Dual]) -> List<Dual> fails E, at: [F64]) -> Jacobian
     fails E {
   var forward = Forward {}
-  first = f(edit forward, moving_only(at, 0))
-  values = first.map(output => output.value())
-  var rows = first.map(_ => List.filled(at.size, 0.0))
+
+  // The first column's call also gives the values, so it's made even if there are no inputs.
+  var outputs = f(edit forward, moving_only(at, 0))
+  values = outputs.map(output => output.value())
+  var rows = outputs.map(_ => List.filled(at.size, 0.0))
 
   for column in 0..at.size {
-    outputs = if column == 0 { first } else { f(edit forward, moving_only(at, column)) }
+    if column > 0 { outputs = f(edit forward, moving_only(at, column)) }
     if outputs.size != rows.size {
       panic("the function's number of outputs changed between calls")
     }
