@@ -37,23 +37,33 @@ pub Tape is Mode {
   // Inlining unrolls the loop for each built-in function, which takes a third off a gradient's
   // time.
   inline fn primitive(edit self, value: F64, partials: [(Variable, F64)]) -> Variable {
+    // An operation takes time and memory for its own operands, however long the tape is.
+    claim @values.size <= old @values.size + 1 and @links.size <= old @links.size + partials.size
+    claim cost.steps() <= 4 * (partials.size + 1)
+
     target = @values.size
     links_before = @links.size
     for (variable, partial) in partials {
-      operand = @position_of(variable) else continue
+      operand = variable.position_in(@values) else continue
       @links.push(Link { target, operand, partial: partial_within_domain(value, partial) })
     }
 
-    if @links.size == links_before { @constant(value) } else { @input(value) }
+    if @links.size == links_before { return @constant(value) }
+    @values.push(value)
+    Variable { primal: value, position: target }
   }
 }
 
 // Returns the output's partial derivative with respect to each of the inputs, in one sweep. The
 // tape is unchanged, so you can ask about another output, or record more.
 pub fn Tape.slopes(self, output: Variable, inputs: [Variable]) -> List<F64> {
+  claim result.size == inputs.size
+  claim cost.steps() <= 4 * (@values.size + @links.size + inputs.size + 1)
+
   adjoints = @sweep(output)
   inputs.map(input => {
-    position = @position_of(input) else panic("a slope is with respect to an input, not a constant")
+    position =
+      input.position_in(@values) else panic("a slope is with respect to an input, not a constant")
     finite_or_nan(adjoints[position] else 0.0)
   })
 }
@@ -62,8 +72,10 @@ pub fn Tape.slopes(self, output: Variable, inputs: [Variable]) -> List<F64> {
 // made from it. That differs from 0, which would turn the infinite partial of unused work into a
 // NaN.
 fn Tape.sweep(self, output: Variable) -> List<F64?> {
+  claim result.size == @values.size
+
   var adjoints = List<F64?>.filled(@values.size, none)
-  if @position_of(output) is some(position) { adjoints[position] = 1.0 }
+  if output.position_in(@values) is some(position) { adjoints[position] = 1.0 }
 
   for link in reverse @links {
     adjoint = adjoints[link.target] else continue
@@ -73,10 +85,12 @@ fn Tape.sweep(self, output: Variable) -> List<F64?> {
   adjoints
 }
 
-// Returns where a variable is recorded, or none for a constant.
-fn Tape.position_of(self, variable: Variable) -> Size? {
-  position = try variable.position
-  if position >= @values.size or @values[position].bits() != variable.primal.bits() {
+// Returns where a variable is among a tape's values, or none for a constant.
+fn Variable.position_in(self, values: [F64]) -> Size? {
+  claim if result is some(position) { position < values.size }
+
+  position = try @position
+  if position >= values.size or values[position].bits() != @primal.bits() {
     panic("this Variable was recorded on another tape")
   }
 
