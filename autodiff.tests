@@ -1,4 +1,5 @@
 import ./tests/helpers { panic_of }
+import ./tests/operations { Operation, apply }
 
 // (x² + 3) / y - 2xy
 fn rational<M: Mode>(edit m: M, inputs: [M.Number]) -> M.Number {
@@ -88,6 +89,13 @@ test "work on constants isn't recorded" {
   expect tape.size() == 1
   _ = tape.mul(six, x)
   expect tape.size() == 2 and tape.links.size == 1
+}
+
+test "a built-in function records at most one operation, with a link for each operand" {
+  var tape = Tape()
+  xs = tape.inputs([0.5, 2.0])
+  _ = apply(edit tape, each(Operation.all), xs[0], xs[1])
+  expect tape.size() <= 3 and tape.links.size <= 2
 }
 
 // There are 2^1000 paths from the output to the input.

@@ -39,7 +39,7 @@ pub fn reverse_jacobian<E>(
   at: [F64],
 ) -> Jacobian fails E {
   var tape = Tape()
-  inputs = at.map(value => tape.input(value))
+  inputs = tape.inputs(at)
   outputs = f(edit tape, inputs)
   Jacobian {
     values: outputs.map(output => output.value()),

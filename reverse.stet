@@ -29,6 +29,12 @@ pub fn Tape.input(edit self, value: F64) -> Variable {
   Variable { primal: value, position: @values.size - 1 }
 }
 
+pub fn Tape.inputs(edit self, values: [F64]) -> List<Variable> {
+  claim identical(result.map(variable => variable.value()), values)
+
+  values.map(value => @input(value))
+}
+
 pub Tape is Mode {
   Number = Variable
 
@@ -104,7 +110,7 @@ pub data Gradient { value: F64, slopes: List<F64> }
 pub fn gradient<E>(f: fn(edit Tape, [Variable]) -> Variable fails E, at: [F64]) -> Gradient
     fails E {
   var tape = Tape()
-  inputs = at.map(value => tape.input(value))
+  inputs = tape.inputs(at)
   output = f(edit tape, inputs)
   Gradient { value: output.value(), slopes: tape.slopes(output, inputs) }
 }

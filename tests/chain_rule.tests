@@ -4,7 +4,7 @@ import autodiff { Jacobian, evaluate, forward_jacobian, reverse_jacobian }
 import random
 import ./helpers { are_same, differentiate, is_same }
 import ./operations { Operation, plain_value }
-import ./programs { Step, plain_step, run }
+import ./programs { Step, run }
 
 // A table of derivatives, with the README's choices at kinks. Each entry pairs an operand's
 // position with its partial derivative.
@@ -45,6 +45,16 @@ fn textbook_partials(operation: Operation, i: Size, j: Size, values: [F64]) -> L
     :min | :max if a.is_nan() or b.is_nan() => [(i, 1.0), (j, 1.0)]
     :min => [(if b < a { j } else { i }, 1.0)]
     :max => [(if b > a { j } else { i }, 1.0)]
+  }
+}
+
+// What a step should give, by F64's own arithmetic.
+fn plain_step(step: Step, values: [F64]) -> F64 {
+  match step {
+    :constant(value) => value
+    :built_in(operation, a, b) => plain_value(operation, values[a], values[b])
+    :branch(test, a, b) => if values[test] > 0.0 { values[a] } else { values[b] }
+    :custom(a, b, c) => values[a] * values[b] + values[c]
   }
 }
 

@@ -1,6 +1,6 @@
 // The built-in functions as data, so that a check can go through all of them.
 
-import autodiff { Mode }
+import ../autodiff { Mode, Scalar }
 
 pub type Operation =
   | add
@@ -36,6 +36,8 @@ pub type Operation =
 
 // An operation with one operand ignores b.
 pub fn apply<M: Mode>(edit m: M, operation: Operation, a: M.Number, b: M.Number) -> M.Number {
+  claim identical(result.value(), plain_value(operation, a.value(), b.value()))
+
   match operation {
     :add => m.add(a, b)
     :sub => m.sub(a, b)
