@@ -16,11 +16,7 @@ pub fn run<M: Mode>(edit m: M, program: [Step], inputs: [M.Number]) -> List<M.Nu
   claim identical(values_of(result), plain_run(program, values_of(inputs)))
 
   var numbers = copy inputs
-  for done, step in program {
-    invariant identical(values_of(numbers), plain_run(program[..done], values_of(inputs)))
-
-    numbers.push(run_step(edit m, step, numbers))
-  }
+  for step in program { numbers.push(run_step(edit m, step, numbers)) }
 
   numbers
 }
