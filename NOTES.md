@@ -3,6 +3,9 @@
 ## Open questions about the spec
 - **Should derivatives nest?** The spec asks for first derivatives, and has a primitive supply its
   partial derivatives as data. So those are plain numbers, and there are no second derivatives.
+- **Do the modes have to agree at the ends of F64's range?** They multiply the same partial derivatives
+  in opposite orders, so a product may overflow or underflow in only one of them. We count that as
+  rounding. An overflow gives NaN, and an underflow gives 0, as in any F64 arithmetic.
 
 ## Rules that must always hold
 1. Differentiating my function never changes its value. Both modes return what plain evaluation gives.
@@ -15,3 +18,15 @@
    spoil a derivative.
 6. If my result comes through a step that's outside its domain or has no finite slope, I get NaN for
    the derivatives through that step, and never a plausible number.
+
+## Other rules
+- Zero times an infinite slope is NaN. So `sqrt(x * x)` has no slope at 0, where `abs` and `hypot` do.
+- A constant isn't differentiated or recorded, and nor is an operation on constants alone. A `Dual` whose
+  rate is 0 is a constant.
+- An output that wasn't made from an input has a slope of exactly 0 with respect to it.
+- `pow` has a slope for a negative base if the exponent is whole, but none with respect to that exponent.
+  At a base of 0, its slope with respect to a positive exponent is 0. To the power 0, its slope with
+  respect to any base is 0.
+- `min` and `max` give NaN if either operand is NaN.
+- `atan2` has no slope at the origin. On the negative x axis, where it jumps, it has the slope that both
+  sides share.
