@@ -159,8 +159,17 @@ pub fn Mode.abs(edit self, x: Self.Number) -> Self.Number {
 // The distance of the point (x, y) from the origin. As with abs, its slopes at the origin are 0.
 pub fn Mode.hypot(edit self, x: Self.Number, y: Self.Number) -> Self.Number {
   radius = x.value().hypot(y.value())
-  (by_x, by_y) = if radius == 0.0 { (0.0, 0.0) } else { (x.value() / radius, y.value() / radius) }
+  (by_x, by_y) = direction(x.value(), y.value(), radius)
   @primitive(radius, [(x, by_x), (y, by_y)])
+}
+
+fn direction(x: F64, y: F64, radius: F64) -> (F64, F64) {
+  if radius == 0.0 { return (0.0, 0.0) }
+  if radius.is_finite() { return (x / radius, y / radius) }
+
+  // Dividing by a radius that has overflowed would give 0.
+  half_radius = (x / 2.0).hypot(y / 2.0)
+  (x / 2.0 / half_radius, y / 2.0 / half_radius)
 }
 
 // Returns the smaller operand, with its derivatives. A tie goes to a, and a NaN gives NaN.

@@ -48,6 +48,12 @@ test "a power's slope survives when the power itself underflows or overflows" {
   expect derivative((edit m, x) => m.powi(x, 2), 1e-200).slope == 2e-200
 }
 
+test "hypot keeps its slopes when the distance overflows" {
+  found = differentiate(:hypot, 1.2e308, 1.6e308)
+  expect found.value == F64.infinity()
+  expect is_close(found.slopes[0], 0.6) and is_close(found.slopes[1], 0.8)
+}
+
 test "a whole power has a slope at 0, and at a negative base" {
   (x, exponent, slope) = each(
     (0.0, 0, 0.0),
