@@ -87,15 +87,15 @@ to 11 evaluations of a function of `exp` and `sin`, and 40 to 70 of one that's a
 - All five calls return exactly the values that F64's own arithmetic gives, for any sequence of built-in
   functions, constants, branches and a sample primitive (proved.stet). Any primitive has the value that
   you give it, in every mode.
-- Recording an operation takes time and memory in proportion to its operands. Getting an output's slopes
-  takes time in proportion to the tape and the inputs that you ask about. Time is counted in steps, and
-  leaves out working out each function and its partial derivatives, which is only timed.
+- Recording a primitive adds at most one value to the tape, and one link for each of its operands.
 - No index or integer in the package goes out of range.
 
 **Only tested**
 - The derivatives themselves. Each built-in function is compared with slopes measured from its values.
   Both modes are compared with the chain rule on random programs, which include kinks, branches and NaNs.
-- The rules for kinks and domains, and a gradient of a million inputs.
+- The rules for kinks and domains, and that each built-in function but `sum` records at most one operation.
+- That a gradient's time grows in proportion to the tape. A script takes one of a million inputs, and
+  bench/ times it against plain evaluation.
 
 **Checked as it runs,** by a panic
 - A tape refuses a number from another tape, unless its own number at that position has the same value.

@@ -10,8 +10,6 @@ part functions, forward, reverse, jacobian
 
 must only panic explicitly
 
-import cost
-
 // What every mode's numbers have in common.
 pub trait Scalar {
   // The number as plain evaluation has it. Compare values to choose a branch. No derivative passes

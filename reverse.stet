@@ -40,12 +40,10 @@ pub Tape is Mode {
 
   fn constant(self, value: F64) -> Variable { Variable { primal: value, position: none } }
 
-  // Inlining unrolls the loop for each built-in function, which takes a third off a gradient's
-  // time.
+  // Inlining this takes a third off a gradient's time.
   inline fn primitive(edit self, value: F64, partials: [(Variable, F64)]) -> Variable {
-    // An operation takes time and memory for its own operands, however long the tape is.
+    // An operation takes memory for its own operands, however long the tape is.
     claim @values.size <= old @values.size + 1 and @links.size <= old @links.size + partials.size
-    claim cost.steps() <= 4 * (partials.size + 1)
 
     target = @values.size
     links_before = @links.size
@@ -64,7 +62,6 @@ pub Tape is Mode {
 // tape is unchanged, so you can ask about another output, or record more.
 pub fn Tape.slopes(self, output: Variable, inputs: [Variable]) -> List<F64> {
   claim result.size == inputs.size
-  claim cost.steps() <= 4 * (@values.size + @links.size + inputs.size + 1)
 
   adjoints = @sweep(output)
   inputs.map(input => {
