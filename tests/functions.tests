@@ -1,4 +1,4 @@
-import autodiff { Mode, derivative }
+import autodiff { Mode, derivative, forward_jacobian, gradient }
 import ./helpers { differentiate, is_close }
 import ./operations { Operation, plain_value }
 
@@ -27,6 +27,46 @@ test "each built-in function has F64's value, and the slopes that its values sho
   }
 
   expect points_in_domain >= 9
+}
+
+test "a whole power has the slope that its values show, for each exponent" {
+  for exponent in -130..=130 {
+    for x in [-1.1, -0.9, 0.95, 1.0, 1.05] {
+      measured = measured_slope(base => base.powi(exponent), x)
+      tolerance = 1e-8 * measured.abs()
+      expect derivative((edit m, base) => m.powi(base, exponent), x).slope
+        .is_near(measured, tolerance)
+      expect gradient((edit m, xs) => m.powi(xs[0], exponent), [x]).slopes[0]
+        .is_near(measured, tolerance)
+    }
+  }
+}
+
+test "scale's slope is its factor, and offset's is 1" {
+  plain = each(0.0, -0.0, 1.0, -1.0, 0.1, -7.0, 1e-300, 1e300)
+  x = each(0.0, 1.0, -2.5)
+  expect derivative((edit m, y) => m.scale(y, plain), x).slope == plain
+  expect gradient((edit m, xs) => m.scale(xs[0], plain), [x]).slopes == [plain]
+  expect derivative((edit m, y) => m.offset(y, plain), x).slope == 1.0
+  expect gradient((edit m, xs) => m.offset(xs[0], plain), [x]).slopes == [1.0]
+}
+
+// Input i is a term i times, and a constant comes before each input's terms.
+fn repeated_terms<M: Mode>(edit m: M, xs: [M.Number]) -> M.Number {
+  var terms = List<M.Number>()
+  for i, x in xs {
+    terms.push(m.constant(0.5))
+    for _ in 0..i { terms.push(x) }
+  }
+
+  m.sum(terms)
+}
+
+test "a sum's slope is 1 for each time that a number is a term" {
+  at = List.filled_by(each(0, 1, 2, 3, 4, 40), i => F64(i % 5) - 2.0)
+  expected = List.filled_by(at.size, i => F64(i))
+  expect gradient(repeated_terms, at).slopes == expected
+  expect forward_jacobian((edit m, xs) => [repeated_terms(edit m, xs)], at).rows == [expected]
 }
 
 // The long numbers were worked out to 60 digits, and then rounded.
