@@ -18,6 +18,7 @@
    spoil a derivative.
 6. If my result comes through a step that's outside its domain or has no finite slope, I get NaN for
    the derivatives through that step, and never a plausible number.
+7. A number that my closure captured from an enclosing call is refused, and never gives a wrong slope.
 
 ## Other rules
 - Zero times an infinite slope is NaN. So `sqrt(x * x)` has no slope at 0, where `abs` and `hypot` do.

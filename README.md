@@ -67,9 +67,9 @@ test "dual numbers give the slope in any direction" {
 }
 ```
 
-Use a number only with the tape or the call that it came from. A function that's written for any `Mode`
-can't mix them up, but a closure that captures an outer call's number can. Derivatives don't nest, so
-there are no second derivatives.
+Use a number only with the tape or the call that it came from. You can make one call inside another, up
+to 100 deep, but the inner call panics if it's given the outer one's `x`. Give it `m.constant(x.value())`.
+What it returns is plain F64s, so there are no second derivatives.
 
 ## Kinks and domains
 - `abs` has slope 0 at 0, and so has `hypot` at the origin. A tie in `min` or `max` goes to the first operand.
@@ -98,7 +98,9 @@ to 11 evaluations of a function of `exp` and `sin`, and 40 to 70 of one that's a
   bench/ times it against plain evaluation.
 
 **Checked as it runs,** by a panic
-- A tape refuses a number from another tape, unless its own number at that position has the same value.
-  Dual numbers from another call aren't noticed.
+- A call refuses a number from a call that it's inside, or that was inside it, and one from a Tape or a
+  Dual that you made. That covers operands and outputs. A constant can be used anywhere.
+- Two tapes that you made, or two calls in a row, are only partly told apart. A tape refuses the other's
+  number unless its own at that position has the same value, and a Dual that you kept isn't noticed.
 - A tape refuses to give a slope with respect to a constant.
 - `forward_jacobian` refuses a function whose number of outputs changes between calls.

@@ -6,7 +6,7 @@
 
 pub module
 
-part functions, forward, reverse, jacobian
+part functions, forward, reverse, jacobian, nesting
 
 must only panic explicitly
 

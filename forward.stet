@@ -5,7 +5,7 @@ part of autodiff
 // A value, and its rate of change as the inputs move. A constant has no rate, which differs from a
 // rate of 0: the operations on a constant aren't differentiated at all, just as they aren't on a
 // tape.
-pub type Dual { primal: F64, rate: F64? }
+pub type Dual { primal: F64, rate: F64?, mark: Mark = unmarked }
 
 // An input that moves at the given rate. At a rate of 0 it's held constant. Give several inputs a
 // rate to get the derivative in that direction.
@@ -13,8 +13,19 @@ pub fn Dual.new(value: F64, rate: F64) -> Dual {
   Dual { primal: value, rate: if rate == 0.0 { none } else { rate } }
 }
 
+fn Dual.input(value: F64, mark: Mark) -> Dual { Dual { primal: value, rate: 1.0, mark } }
+
 // The derivative of this number, in the direction that the inputs move.
 pub fn Dual.slope(self) -> F64 { finite_or_nan(@rate else 0.0) }
+
+// The slope of an output of the call that has this mark.
+fn Dual.slope_in(self, mark: Mark) -> F64 {
+  if @rate is not none and @mark != mark { refuse_foreign_dual() }
+  @slope()
+}
+
+// Its rate is with respect to something else, so using it would give a plausible wrong slope.
+fn refuse_foreign_dual() -> never { panic("this Dual belongs to another call") }
 
 pub Dual is Scalar {
   fn value(self) -> F64 { @primal }
@@ -29,13 +40,15 @@ pub Forward is Mode {
   fn constant(self, value: F64) -> Dual { Dual { primal: value, rate: none } }
 
   fn primitive(edit self, value: F64, partials: [(Dual, F64)]) -> Dual {
-    var total: F64? = none
+    var total: F64? = none, mark = unmarked
     for (operand, partial) in partials {
       rate = operand.rate else continue
+      if total is not none and operand.mark != mark { refuse_foreign_dual() }
+      mark = operand.mark
       total = (total else 0.0) + partial_within_domain(value, partial) * rate
     }
 
-    Dual { primal: value, rate: total }
+    Dual { primal: value, rate: total, mark }
   }
 }
 
@@ -43,7 +56,9 @@ pub data Derivative { value: F64, slope: F64 }
 
 // Differentiates a function of one number, in one forward pass.
 pub fn derivative<E>(f: fn(edit Forward, Dual) -> Dual fails E, at: F64) -> Derivative fails E {
-  var forward = Forward {}
-  output = f(edit forward, Dual(at, 1.0))
-  Derivative { value: output.value(), slope: output.slope() }
+  with_new_mark(mark => {
+    var forward = Forward {}
+    output = f(edit forward, Dual.input(at, mark))
+    Derivative { value: output.value(), slope: output.slope_in(mark) }
+  })
 }

@@ -9,28 +9,30 @@ pub data Jacobian { values: List<F64>, rows: List<List<F64>> }
 // thing each time.
 pub fn forward_jacobian<E>(f: fn(edit Forward, [Dual]) -> List<Dual> fails E, at: [F64]) -> Jacobian
     fails E {
-  var forward = Forward {}
+  with_new_mark(mark => {
+    var forward = Forward {}
 
-  // The first column's call also gives the values, so it's made even if there are no inputs.
-  var outputs = f(edit forward, moving_only(at, 0))
-  values = outputs.map(output => output.value())
-  var rows = outputs.map(_ => List.filled(at.size, 0.0))
+    // The first column's call also gives the values, so it's made even if there are no inputs.
+    var outputs = f(edit forward, moving_only(at, 0, mark))
+    values = outputs.map(output => output.value())
+    var rows = outputs.map(_ => List.filled(at.size, 0.0))
 
-  for column in 0..at.size {
-    if column > 0 { outputs = f(edit forward, moving_only(at, column)) }
-    if outputs.size != rows.size {
-      panic("the function's number of outputs changed between calls")
+    for column in 0..at.size {
+      if column > 0 { outputs = f(edit forward, moving_only(at, column, mark)) }
+      if outputs.size != rows.size {
+        panic("the function's number of outputs changed between calls")
+      }
+
+      for row, output in outputs { rows[row][column] = output.slope_in(mark) }
     }
 
-    for row, output in outputs { rows[row][column] = output.slope() }
-  }
-
-  Jacobian { values, rows }
+    Jacobian { values, rows }
+  })
 }
 
 // Makes the inputs for one column of a Jacobian.
-fn moving_only(at: [F64], column: Size) -> List<Dual> {
-  List.filled_by(at.size, i => Dual(at[i], if i == column { 1.0 } else { 0.0 }))
+fn moving_only(at: [F64], column: Size, mark: Mark) -> List<Dual> {
+  List.filled_by(at.size, i => if i == column { Dual.input(at[i], mark) } else { Dual(at[i], 0.0) })
 }
 
 // Calls f once, and sweeps its tape once for each output, so it suits a function with few outputs.
@@ -38,11 +40,13 @@ pub fn reverse_jacobian<E>(
   f: fn(edit Tape, [Variable]) -> List<Variable> fails E,
   at: [F64],
 ) -> Jacobian fails E {
-  var tape = Tape()
-  inputs = tape.inputs(at)
-  outputs = f(edit tape, inputs)
-  Jacobian {
-    values: outputs.map(output => output.value()),
-    rows: outputs.map(output => tape.slopes(output, inputs)),
-  }
+  with_new_mark(mark => {
+    var tape = Tape.marked(mark)
+    inputs = tape.inputs(at)
+    outputs = f(edit tape, inputs)
+    Jacobian {
+      values: outputs.map(output => output.value()),
+      rows: outputs.map(output => tape.slopes(output, inputs)),
+    }
+  })
 }

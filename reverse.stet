@@ -4,7 +4,7 @@
 part of autodiff
 
 // A number on a tape. A constant has no position, since it isn't recorded.
-pub type Variable { primal: F64, position: Size? }
+pub type Variable { primal: F64, position: Size?, mark: Mark = unmarked }
 
 pub Variable is Scalar {
   fn value(self) -> F64 { @primal }
@@ -13,12 +13,14 @@ pub Variable is Scalar {
 // The partial derivative of the number at position `target` with respect to one of its operands.
 type Link { target: Size, operand: Size, partial: F64 }
 
-// The mode whose numbers are Variables. The links are in the order of their targets. The values are
-// kept only to recognize a Variable that belongs to another tape.
-pub type Tape { values: List<F64>, links: List<Link> }
+// The mode whose numbers are Variables. The links are in the order of their targets. The values and
+// the mark are kept only to recognize a Variable that belongs to another tape.
+pub type Tape { values: List<F64>, links: List<Link>, mark: Mark }
   claim every link in @links { link.operand < link.target < @values.size }
 
-pub fn Tape.new() -> Tape { Tape { values: [], links: [] } }
+pub fn Tape.new() -> Tape { Tape.marked(unmarked) }
+
+fn Tape.marked(mark: Mark) -> Tape { Tape { values: [], links: [], mark } }
 
 // The number of inputs and operations that have been recorded.
 pub fn Tape.size(self) -> Size { @values.size }
@@ -26,7 +28,7 @@ pub fn Tape.size(self) -> Size { @values.size }
 // Records a number to differentiate with respect to.
 pub fn Tape.input(edit self, value: F64) -> Variable {
   @values.push(value)
-  Variable { primal: value, position: @values.size - 1 }
+  Variable { primal: value, position: @values.size - 1, mark: @mark }
 }
 
 pub fn Tape.inputs(edit self, values: [F64]) -> List<Variable> {
@@ -48,13 +50,13 @@ pub Tape is Mode {
     target = @values.size
     links_before = @links.size
     for (variable, partial) in partials {
-      operand = variable.position_in(@values) else continue
+      operand = variable.position_in(@values, @mark) else continue
       @links.push(Link { target, operand, partial: partial_within_domain(value, partial) })
     }
 
     if @links.size == links_before { return @constant(value) }
     @values.push(value)
-    Variable { primal: value, position: target }
+    Variable { primal: value, position: target, mark: @mark }
   }
 }
 
@@ -65,8 +67,8 @@ pub fn Tape.slopes(self, output: Variable, inputs: [Variable]) -> List<F64> {
 
   adjoints = @sweep(output)
   inputs.map(input => {
-    position =
-      input.position_in(@values) else panic("a slope is with respect to an input, not a constant")
+    position = input.position_in(@values, @mark)
+      else panic("a slope is with respect to an input, not a constant")
     finite_or_nan(adjoints[position] else 0.0)
   })
 }
@@ -78,7 +80,7 @@ fn Tape.sweep(self, output: Variable) -> List<F64?> {
   claim result.size == @values.size
 
   var adjoints = List<F64?>.filled(@values.size, none)
-  if output.position_in(@values) is some(position) { adjoints[position] = 1.0 }
+  if output.position_in(@values, @mark) is some(position) { adjoints[position] = 1.0 }
 
   for link in reverse @links {
     adjoint = adjoints[link.target] else continue
@@ -89,11 +91,11 @@ fn Tape.sweep(self, output: Variable) -> List<F64?> {
 }
 
 // Returns where a variable is among a tape's values, or none for a constant.
-fn Variable.position_in(self, values: [F64]) -> Size? {
+fn Variable.position_in(self, values: [F64], mark: Mark) -> Size? {
   claim if result is some(position) { position < values.size }
 
   position = try @position
-  if position >= values.size or values[position].bits() != @primal.bits() {
+  if @mark != mark or position >= values.size or values[position].bits() != @primal.bits() {
     panic("this Variable was recorded on another tape")
   }
 
@@ -106,8 +108,10 @@ pub data Gradient { value: F64, slopes: List<F64> }
 // Differentiates a function of many numbers, with one call of it and one sweep.
 pub fn gradient<E>(f: fn(edit Tape, [Variable]) -> Variable fails E, at: [F64]) -> Gradient
     fails E {
-  var tape = Tape()
-  inputs = tape.inputs(at)
-  output = f(edit tape, inputs)
-  Gradient { value: output.value(), slopes: tape.slopes(output, inputs) }
+  with_new_mark(mark => {
+    var tape = Tape.marked(mark)
+    inputs = tape.inputs(at)
+    output = f(edit tape, inputs)
+    Gradient { value: output.value(), slopes: tape.slopes(output, inputs) }
+  })
 }
