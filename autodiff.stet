@@ -10,6 +10,8 @@ part functions, forward, reverse, jacobian, nesting
 
 must only panic explicitly
 
+import ./chain_rule { Edge }
+
 // What every mode's numbers have in common.
 pub trait Scalar {
   // The number as plain evaluation has it. Compare values to choose a branch. No derivative passes

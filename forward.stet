@@ -15,8 +15,21 @@ pub fn Dual.new(value: F64, rate: F64) -> Dual {
 
 fn Dual.input(value: F64, mark: Mark) -> Dual { Dual { primal: value, rate: 1.0, mark } }
 
+internal spec fn Dual.raw_rate(self) -> F64? { @rate }
+
+// The chain rule for one operation: each operand that moves adds its rate times its partial.
+internal spec fn chained_rate(value: F64, partials: [(Dual, F64)]) -> F64? {
+  (operand, partial) = partials.last() else return none
+  earlier = chained_rate(value, partials[..partials.size - 1])
+  chain_rule.with_term(earlier, chain_rule.partial_at(value, partial), operand.rate)
+}
+
 // The derivative of this number, in the direction that the inputs move.
-pub fn Dual.slope(self) -> F64 { finite_or_nan(@rate else 0.0) }
+pub fn Dual.slope(self) -> F64 {
+  claim identical(result, chain_rule.reported(@raw_rate()))
+
+  finite_or_nan(@rate else 0.0)
+}
 
 // The slope of an output of the call that has this mark.
 fn Dual.slope_in(self, mark: Mark) -> F64 {
@@ -40,8 +53,12 @@ pub Forward is Mode {
   fn constant(self, value: F64) -> Dual { Dual { primal: value, rate: none } }
 
   fn primitive(edit self, value: F64, partials: [(Dual, F64)]) -> Dual {
+    claim identical(result.raw_rate(), chained_rate(value, partials))
+
     var total: F64? = none, mark = unmarked
-    for (operand, partial) in partials {
+    for done, (operand, partial) in partials {
+      invariant identical(total, chained_rate(value, partials[..done]))
+
       rate = operand.rate else continue
       if total is not none and operand.mark != mark { refuse_foreign_dual() }
       mark = operand.mark

@@ -18,6 +18,24 @@ type Link { target: Size, operand: Size, partial: F64 }
 pub type Tape { values: List<F64>, links: List<Link>, mark: Mark }
   claim every link in @links { link.operand < link.target < @values.size }
 
+// The graph that's been recorded, and a number's place in it, in the chain rule's terms.
+internal spec fn Tape.edges(self) -> [Edge] { as_edges(@links) }
+
+internal spec fn Variable.node(self) -> Int? { @position }
+
+spec fn as_edges(links: [Link]) -> [Edge] {
+  links.map(link => Edge { target: link.target, operand: link.operand, partial: link.partial })
+}
+
+internal spec fn as_nodes(partials: [(Variable, F64)]) -> [(Int?, F64)] {
+  partials.map(((variable, partial)) => (variable.node(), partial))
+}
+
+// The chain rule's slope, or none if the output is a constant.
+internal spec fn Tape.slope_by_hand(self, output: Variable, input: Int) -> F64? {
+  chain_rule.rounded(chain_rule.backward(@edges(), input, try output.node()))
+}
+
 pub fn Tape.new() -> Tape { Tape.marked(unmarked) }
 
 fn Tape.marked(mark: Mark) -> Tape { Tape { values: [], links: [], mark } }
@@ -47,9 +65,20 @@ pub Tape is Mode {
     // An operation takes memory for its own operands, however long the tape is.
     claim @values.size <= old @values.size + 1 and @links.size <= old @links.size + partials.size
 
+    // It records every operand that isn't a constant, and changes nothing that's already there.
+    spec added = chain_rule.edges_to(old @size(), value, as_nodes(partials))
+    claim identical(@edges(), old @edges() + added)
+    claim result.node() == if added.is_empty() { none } else { old @size() }
+    claim @size() == old @size() + if added.is_empty() { 0 } else { 1 }
+
     target = @values.size
     links_before = @links.size
-    for (variable, partial) in partials {
+    for done, (variable, partial) in partials {
+      invariant identical(
+        as_edges(@links),
+        old @edges() + chain_rule.edges_to(target, value, as_nodes(partials)[..done]),
+      )
+
       operand = variable.position_in(@values, @mark) else continue
       @links.push(Link { target, operand, partial: partial_within_domain(value, partial) })
     }
@@ -64,6 +93,10 @@ pub Tape is Mode {
 // tape is unchanged, so you can ask about another output, or record more.
 pub fn Tape.slopes(self, output: Variable, inputs: [Variable]) -> List<F64> {
   claim result.size == inputs.size
+  claim every i, input in inputs {
+    input.node() is some(node)
+      and identical(result[i], chain_rule.reported(@slope_by_hand(output, node)))
+  }
 
   adjoints = @sweep(output)
   inputs.map(input => {
@@ -78,11 +111,23 @@ pub fn Tape.slopes(self, output: Variable, inputs: [Variable]) -> List<F64> {
 // NaN.
 fn Tape.sweep(self, output: Variable) -> List<F64?> {
   claim result.size == @values.size
+  claim every node, adjoint in result { identical(adjoint, @slope_by_hand(output, node)) }
 
   var adjoints = List<F64?>.filled(@values.size, none)
   if output.position_in(@values, @mark) is some(position) { adjoints[position] = 1.0 }
 
-  for link in reverse @links {
+  for done, link in reverse @links {
+    invariant every node, adjoint in adjoints {
+      identical(
+        adjoint,
+        if output.node() is some(end) {
+          chain_rule.rounded(chain_rule.backward(@edges()[done..], node, end))
+        } else {
+          none
+        },
+      )
+    }
+
     adjoint = adjoints[link.target] else continue
     adjoints[link.operand] = (adjoints[link.operand] else 0.0) + link.partial * adjoint
   }
