@@ -7,7 +7,9 @@
 import ./autodiff {
   Mode, Scalar, derivative, evaluate, forward_jacobian, gradient, reverse_jacobian,
 }
+import ./chain_rule { reported }
 import ./tests/programs { Step, plain_run, run }
+import ./tests/traces { Call, graph_of, replay_on_tape }
 
 pub fn evaluated_values(program: [Step], at: [F64]) -> List<F64> {
   claim identical(result, plain_run(program, at))
@@ -53,4 +55,28 @@ pub fn sum_value<M: Mode>(edit m: M, terms: [M.Number]) -> F64 {
   claim identical(result, terms.sum(term => term.value()))
 
   m.sum(terms).value()
+}
+
+// Each slope is the chain rule's, to the last bit, for any trace and so for any function.
+
+pub fn gradient_slopes(trace: [Call], at: [F64], output: Size) -> List<F64> {
+  require output < at.size + trace.size
+
+  claim result.size == at.size
+  claim every input, slope in result {
+    identical(slope, reported(graph_of(trace, at.size).backward_slope(input, output)))
+  }
+
+  gradient((edit m, inputs) => replay_on_tape(edit m, trace, inputs)[output], at).slopes
+}
+
+pub fn reverse_jacobian_rows(trace: [Call], at: [F64]) -> List<List<F64>> {
+  claim result.size == at.size + trace.size and every row in result { row.size == at.size }
+  claim every output, row in result {
+    every input, slope in row {
+      identical(slope, reported(graph_of(trace, at.size).backward_slope(input, output)))
+    }
+  }
+
+  reverse_jacobian((edit m, inputs) => replay_on_tape(edit m, trace, inputs), at).rows
 }

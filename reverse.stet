@@ -51,6 +51,8 @@ pub fn Tape.input(edit self, value: F64) -> Variable {
 
 pub fn Tape.inputs(edit self, values: [F64]) -> List<Variable> {
   claim identical(result.map(variable => variable.value()), values)
+  claim @size() == old @size() + values.size and identical(@edges(), old @edges())
+  claim every i, variable in result { variable.node() == old @size() + i }
 
   values.map(value => @input(value))
 }
