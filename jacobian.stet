@@ -10,15 +10,17 @@ pub data Jacobian { values: List<F64>, rows: List<List<F64>> }
 pub fn forward_jacobian<E>(f: fn(edit Forward, [Dual]) -> List<Dual> fails E, at: [F64]) -> Jacobian
     fails E {
   with_new_mark(mark => {
-    var forward = Forward {}
-
     // The first column's call also gives the values, so it's made even if there are no inputs.
-    var outputs = f(edit forward, moving_only(at, 0, mark))
+    var outputs = call_moving_only(f, at, 0, mark)
     values = outputs.map(output => output.value())
     var rows = outputs.map(_ => List.filled(at.size, 0.0))
 
     for column in 0..at.size {
-      if column > 0 { outputs = f(edit forward, moving_only(at, column, mark)) }
+      invariant if column == 0 { identical(outputs, call_moving_only(f, at, 0, mark)) }
+      invariant every row in rows { row.size == at.size }
+      invariant every j in 0..column { is_column(rows, j, call_moving_only(f, at, j, mark)) }
+
+      if column > 0 { outputs = call_moving_only(f, at, column, mark) }
       if outputs.size != rows.size {
         panic("the function's number of outputs changed between calls")
       }
@@ -30,9 +32,25 @@ pub fn forward_jacobian<E>(f: fn(edit Forward, [Dual]) -> List<Dual> fails E, at
   })
 }
 
-// Makes the inputs for one column of a Jacobian.
-fn moving_only(at: [F64], column: Size, mark: Mark) -> List<Dual> {
-  List.filled_by(at.size, i => if i == column { Dual.input(at[i], mark) } else { Dual(at[i], 0.0) })
+spec fn is_column(rows: [List<F64>], column: Int, outputs: [Dual]) -> Bool {
+  rows.size == outputs.size and every i, row in rows {
+    0 <= column < row.size and identical(row[column], chain_rule.reported(outputs[i].rate))
+  }
+}
+
+// Returns the outputs for one column of a Jacobian.
+fn call_moving_only<E>(
+  f: fn(edit Forward, [Dual]) -> List<Dual> fails E,
+  at: [F64],
+  column: Size,
+  mark: Mark,
+) -> List<Dual> fails E {
+  var forward = Forward {}
+  f(edit forward, List.filled_by(at.size, i => if i == column {
+    Dual.input(at[i], mark)
+  } else {
+    Dual(at[i], 0.0)
+  }))
 }
 
 // Calls f once, and sweeps its tape once for each output, so it suits a function with few outputs.

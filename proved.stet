@@ -9,7 +9,7 @@ import ./autodiff {
 }
 import ./chain_rule { reported }
 import ./tests/programs { Step, plain_run, run }
-import ./tests/traces { Call, graph_of, replay_on_tape }
+import ./tests/traces { Call, graph_of, replay_forward, replay_on_tape }
 
 pub fn evaluated_values(program: [Step], at: [F64]) -> List<F64> {
   claim identical(result, plain_run(program, at))
@@ -58,6 +58,25 @@ pub fn sum_value<M: Mode>(edit m: M, terms: [M.Number]) -> F64 {
 }
 
 // Each slope is the chain rule's, to the last bit, for any trace and so for any function.
+
+pub fn derivative_slope(trace: [Call], at: F64, output: Size) -> F64 {
+  require output <= trace.size
+
+  claim identical(result, reported(graph_of(trace, 1).forward_slope(0, output)))
+
+  derivative((edit m, input) => replay_forward(edit m, trace, [input])[output], at).slope
+}
+
+pub fn forward_jacobian_rows(trace: [Call], at: [F64]) -> List<List<F64>> {
+  claim result.size == at.size + trace.size and every row in result { row.size == at.size }
+  claim every output, row in result {
+    every input, slope in row {
+      identical(slope, reported(graph_of(trace, at.size).forward_slope(input, output)))
+    }
+  }
+
+  forward_jacobian((edit m, inputs) => replay_forward(edit m, trace, inputs), at).rows
+}
 
 pub fn gradient_slopes(trace: [Call], at: [F64], output: Size) -> List<F64> {
   require output < at.size + trace.size

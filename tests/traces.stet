@@ -3,8 +3,8 @@
 // loops, is a list of such calls, which is its trace. Its numbers are its inputs, followed by the
 // result of each call.
 
-import ../autodiff { Mode, Tape, Variable, as_nodes }
-import ../chain_rule { Edge, backward, edges_to, rounded }
+import ../autodiff { Dual, Forward, Mode, Tape, Variable, as_nodes, chained_rate }
+import ../chain_rule { Edge, backward, edges_to, forward, rounded }
 
 // Each Size is the position of an earlier number.
 pub type Call = constant(F64) | primitive(F64, List<(Size, F64)>)
@@ -45,7 +45,18 @@ spec fn operands_in(graph: Graph, partials: [(Size, F64)]) -> [(Int?, F64)] {
   )
 }
 
-// The slope of a number with respect to an input, by the chain rule from the output back.
+// The slope of a number with respect to an input, by the chain rule from the inputs on.
+pub spec fn Graph.forward_slope(self, input: Int, number: Int) -> F64? {
+  require 0 <= number < @nodes.size
+
+  slope_of(@edges, input, @nodes[number])
+}
+
+spec fn slope_of(edges: [Edge], input: Int, node: Int?) -> F64? {
+  rounded(forward(edges, input, try node))
+}
+
+// The same, from the output back.
 pub spec fn Graph.backward_slope(self, input: Int, number: Int) -> F64? {
   require 0 <= number < @nodes.size
 
@@ -91,4 +102,154 @@ spec fn is_recorded(graph: Graph, tape: Tape, numbers: [Variable]) -> Bool {
     and identical(tape.edges(), graph.edges)
     and numbers.size == graph.nodes.size
     and every i, number in numbers { number.node() == graph.nodes[i] }
+}
+
+pub fn replay_forward(edit m: Forward, trace: [Call], inputs: [Dual]) -> List<Dual> {
+  spec graph = graph_of(trace, inputs.size)
+  claim result.size == inputs.size + trace.size
+  claim every input in 0..inputs.size {
+    if moves_only(inputs, input) { has_slopes(graph, input, result) }
+  }
+
+  var numbers = copy inputs
+  for done, call in trace {
+    invariant numbers.size == inputs.size + done
+    invariant every input in 0..inputs.size {
+      if moves_only(inputs, input) {
+        has_slopes(graph_of(trace[..done], inputs.size), input, numbers)
+      }
+    }
+
+    spec graph_before = graph_of(trace[..done], inputs.size)
+    spec before = numbers
+    number = carry_out(edit m, call, numbers)
+    numbers.push(number)
+    prove every input in 0..inputs.size {
+      if moves_only(inputs, input) {
+        has_slopes(graph_of(trace[..done + 1], inputs.size), input, numbers)
+      }
+    } by {
+      one_more_call(trace[..done + 1], inputs.size, input, before, number)
+    }
+  }
+
+  numbers
+}
+
+fn carry_out(edit m: Forward, call: Call, numbers: [Dual]) -> Dual {
+  claim is_in_range(call, numbers.size)
+  claim identical(result.raw_rate(), rate_of(call, numbers))
+
+  match call {
+    :constant(value) => m.constant(value)
+    :primitive(value, partials) => {
+      operands = partials.map(((at, partial)) => (numbers[at], partial))
+      prove identical(operands, duals_in(numbers, partials))
+      m.primitive(value, operands)
+    }
+  }
+}
+
+spec fn is_in_range(call: Call, size: Int) -> Bool {
+  :primitive(_, partials) = call else return true
+  every (at, _) in partials { at < size }
+}
+
+spec fn rate_of(call: Call, numbers: [Dual]) -> F64? {
+  require is_in_range(call, numbers.size)
+
+  :primitive(value, partials) = call else return none
+  chained_rate(value, duals_in(numbers, partials))
+}
+
+spec fn duals_in(numbers: [Dual], partials: [(Size, F64)]) -> [(Dual, F64)] {
+  require every (at, _) in partials { at < numbers.size }
+
+  partials.map(((at, partial)) => (numbers[at], partial))
+}
+
+pub spec fn moves_only(inputs: [Dual], input: Int) -> Bool {
+  every i, dual in inputs {
+    identical(dual.raw_rate(), if i == input { some(1.0) } else { none })
+  }
+}
+
+pub spec fn has_slopes(graph: Graph, input: Int, numbers: [Dual]) -> Bool {
+  numbers.size == graph.nodes.size
+    and every i, number in numbers { identical(number.raw_rate(), graph.forward_slope(input, i)) }
+}
+
+proof fn one_more_call(trace: [Call], inputs: Size, input: Int, numbers: [Dual], number: Dual) {
+  require trace.size > 0, 0 <= input < inputs
+
+  spec graph = graph_of(trace[..trace.size - 1], inputs)
+  spec call = trace[trace.size - 1]
+
+  require has_slopes(graph, input, numbers), is_in_range(call, numbers.size)
+  require identical(number.raw_rate(), rate_of(call, numbers))
+
+  claim has_slopes(graph_of(trace, inputs), input, numbers + [number])
+
+  added = edges_of(call, graph)
+  prove every node in 0..graph.size {
+    identical(forward(graph.edges + added, input, node), forward(graph.edges, input, node))
+  } by {
+    later_edges_change_nothing(graph.edges, added, input, node)
+  }
+
+  after = graph_of(trace, inputs)
+  prove every i in 0..numbers.size {
+    identical(after.forward_slope(input, i), graph.forward_slope(input, i))
+  }
+
+  if call is :primitive(value, partials) {
+    (nodes, duals) = (operands_in(graph, partials), duals_in(numbers, partials))
+    new_node_has_chained_rate(graph.edges, input, graph.size, value, nodes, duals)
+    if added.is_empty() {
+      later_edges_change_nothing([], graph.edges, input, graph.size)
+    }
+  }
+
+  prove identical(number.raw_rate(), after.forward_slope(input, numbers.size))
+}
+
+proof fn later_edges_change_nothing(edges: [Edge], added: [Edge], input: Int, node: Int) {
+  require every edge in added { edge.target != node }
+  claim identical(forward(edges + added, input, node), forward(edges, input, node))
+
+  if not added.is_empty() {
+    later_edges_change_nothing(edges, added[..added.size - 1], input, node)
+  }
+}
+
+proof fn new_node_has_chained_rate(
+  edges: [Edge],
+  input: Int,
+  target: Int,
+  value: F64,
+  nodes: [(Int?, F64)],
+  duals: [(Dual, F64)],
+) {
+  require input != target, every edge in edges { edge.target != target }
+  require nodes.size == duals.size
+  require every i, (node, partial) in nodes {
+    node != target
+      and identical(duals[i].1, partial)
+      and identical(duals[i].0.raw_rate(), slope_of(edges, input, node))
+  }
+
+  claim identical(
+    chained_rate(value, duals),
+    rounded(forward(edges + edges_to(target, value, nodes), input, target)),
+  )
+
+  if nodes.last() is some((node, _)) {
+    earlier = nodes[..nodes.size - 1]
+    new_node_has_chained_rate(edges, input, target, value, earlier, duals[..duals.size - 1])
+    if node is some(operand) {
+      later_edges_change_nothing(edges, edges_to(target, value, earlier), input, operand)
+    }
+  } else {
+    later_edges_change_nothing([], edges, input, target)
+  }
 }
