@@ -1,0 +1,122 @@
+// This file is only here for its proofs, and the package's users can't import it.
+//
+// proved.stet shows that forward mode gives `reported(rounded(forward(…)))` and reverse mode gives
+// `reported(rounded(backward(…)))`. These laws say what that means for a user, on any graph at all.
+
+import ./chain_rule { Edge, backward, forward, reported, rounded }
+
+// Whether a path leads from one node to another. A path's edges were made one after another.
+pub spec fn feeds(edges: [Edge], start: Int, end: Int) -> Bool {
+  last = edges.last() else return start == end
+  earlier = edges[..edges.size - 1]
+  feeds(earlier, start, end) or (last.target == end and feeds(earlier, start, last.operand))
+}
+
+// Whether a path from the input to the output goes along `edges[at]`.
+pub spec fn is_used(edges: [Edge], at: Int, input: Int, output: Int) -> Bool {
+  require 0 <= at < edges.size
+
+  feeds(edges[..at], input, edges[at].operand) and feeds(edges[at + 1..], edges[at].target, output)
+}
+
+// An output that wasn't made from an input has a slope of exactly 0, whatever else went wrong.
+pub proof fn no_path_means_zero(edges: [Edge], input: Int, output: Int) {
+  require not feeds(edges, input, output)
+
+  claim identical(reported(rounded(forward(edges, input, output))), 0.0)
+  claim identical(reported(rounded(backward(edges, input, output))), 0.0)
+
+  forward_has_terms(edges, input, output)
+  backward_has_terms(edges, input, output)
+}
+
+// Work that isn't used can't change one bit of a slope, even if its partial is infinite or NaN.
+pub proof fn unused_work_changes_nothing(edges: [Edge], at: Int, input: Int, output: Int) {
+  require 0 <= at < edges.size, not is_used(edges, at, input, output)
+
+  spec rest = edges[..at] + edges[at + 1..]
+  claim identical(rounded(forward(edges, input, output)), rounded(forward(rest, input, output)))
+  claim identical(rounded(backward(edges, input, output)), rounded(backward(rest, input, output)))
+
+  prove identical(edges, edges[..at] + [edges[at]] + edges[at + 1..])
+  forward_through(edges[..at], edges[at], edges[at + 1..], input, output)
+  backward_through(edges[..at], edges[at], edges[at + 1..], input, output)
+}
+
+// A slope that passes through a step with no finite slope is NaN. No other step can hide that, not
+// even one whose partial is 0.
+pub proof fn missing_slope_is_never_hidden(edges: [Edge], at: Int, input: Int, output: Int) {
+  require 0 <= at < edges.size, is_used(edges, at, input, output), not edges[at].partial.is_finite()
+
+  claim reported(rounded(forward(edges, input, output))).is_nan()
+  claim reported(rounded(backward(edges, input, output))).is_nan()
+
+  prove identical(edges, edges[..at] + [edges[at]] + edges[at + 1..])
+
+  forward_through(edges[..at], edges[at], edges[at + 1..], input, output)
+  backward_through(edges[..at], edges[at], edges[at + 1..], input, output)
+}
+
+// The rest are lemmas.
+
+spec fn is_spoiled(slope: F64?) -> Bool { slope is some(number) and not number.is_finite() }
+
+proof fn feeds_by_first_edge(first: Edge, later: [Edge], start: Int, end: Int) {
+  claim feeds([first] + later, start, end)
+    == (feeds(later, start, end) or (first.operand == start and feeds(later, first.target, end)))
+
+  if later.last() is some(last) {
+    feeds_by_first_edge(first, later[..later.size - 1], start, end)
+    feeds_by_first_edge(first, later[..later.size - 1], start, last.operand)
+  }
+}
+
+proof fn forward_has_terms(edges: [Edge], input: Int, output: Int) {
+  claim (rounded(forward(edges, input, output)) is not none) == feeds(edges, input, output)
+
+  if edges.last() is some(last) {
+    forward_has_terms(edges[..edges.size - 1], input, output)
+    forward_has_terms(edges[..edges.size - 1], input, last.operand)
+  }
+}
+
+proof fn backward_has_terms(edges: [Edge], input: Int, output: Int) {
+  claim (rounded(backward(edges, input, output)) is not none) == feeds(edges, input, output)
+
+  if edges.first() is some(first) {
+    backward_has_terms(edges[1..], input, output)
+    backward_has_terms(edges[1..], first.target, output)
+    feeds_by_first_edge(first, edges[1..], input, output)
+  }
+}
+
+proof fn forward_through(before: [Edge], edge: Edge, after: [Edge], input: Int, output: Int) {
+  spec slope = rounded(forward(before + [edge] + after, input, output))
+  claim if feeds(before, input, edge.operand) and feeds(after, edge.target, output) {
+    edge.partial.is_finite() or is_spoiled(slope)
+  } else {
+    identical(slope, rounded(forward(before + after, input, output)))
+  }
+
+  forward_has_terms(before, input, edge.operand)
+  if after.last() is some(last) {
+    forward_through(before, edge, after[..after.size - 1], input, output)
+    forward_through(before, edge, after[..after.size - 1], input, last.operand)
+  }
+}
+
+proof fn backward_through(before: [Edge], edge: Edge, after: [Edge], input: Int, output: Int) {
+  spec slope = rounded(backward(before + [edge] + after, input, output))
+  claim if feeds(before, input, edge.operand) and feeds(after, edge.target, output) {
+    edge.partial.is_finite() or is_spoiled(slope)
+  } else {
+    identical(slope, rounded(backward(before + after, input, output)))
+  }
+
+  backward_has_terms(after, edge.target, output)
+  if before.first() is some(first) {
+    backward_through(before[1..], edge, after, input, output)
+    backward_through(before[1..], edge, after, first.target, output)
+    feeds_by_first_edge(first, before[1..], input, edge.operand)
+  }
+}
