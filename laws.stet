@@ -3,7 +3,7 @@
 // proved.stet shows that forward mode gives `reported(rounded(forward(…)))` and reverse mode gives
 // `reported(rounded(backward(…)))`. These laws say what that means for a user, on any graph at all.
 
-import ./chain_rule { Edge, backward, forward, reported, rounded }
+import ./chain_rule { Edge, Formula, backward, forward, reported, rounded }
 
 // Whether a path leads from one node to another. A path's edges were made one after another.
 pub spec fn feeds(edges: [Edge], start: Int, end: Int) -> Bool {
@@ -57,7 +57,53 @@ pub proof fn missing_slope_is_never_hidden(edges: [Edge], at: Int, input: Int, o
   backward_through(edges[..at], edges[at], edges[at + 1..], input, output)
 }
 
+// The modes differ only by rounding: their two formulas are equal when they're worked out exactly.
+// A proof has no exact fractions, so a whole number stands in for each partial. Two polynomials
+// that agree on every choice of those are the same polynomial.
+pub proof fn modes_agree(edges: [Edge], input: Int, output: Int, stand_ins: StandIns) {
+  claim exactly(forward(edges, input, output), stand_ins)
+    == exactly(backward(edges, input, output), stand_ins)
+
+  if edges.first() is some(first) {
+    modes_agree(edges[1..], input, output, stand_ins)
+    modes_agree(edges[1..], first.target, output, stand_ins)
+    forward_by_first_edge(first, edges[1..], input, output, stand_ins)
+  }
+}
+
+// A whole number for each partial, which is looked up by its bits.
+pub type StandIns = SpecMap<u64, Int>
+
+spec fn stand_in(partial: F64, stand_ins: StandIns) -> Int { stand_ins.get(partial.bits()) else 0 }
+
+pub spec fn exactly(formula: Formula, stand_ins: StandIns) -> Int {
+  match formula {
+    :nothing => 0
+    :one => 1
+    :plus_product(sum, partial, factor) =>
+      exactly(sum, stand_ins) + stand_in(partial, stand_ins) * exactly(factor, stand_ins)
+  }
+}
+
 // The rest are lemmas.
+
+proof fn forward_by_first_edge(
+  first: Edge,
+  later: [Edge],
+  input: Int,
+  output: Int,
+  stand_ins: StandIns,
+) {
+  spec weight = if first.operand == input { stand_in(first.partial, stand_ins) } else { 0 }
+  claim exactly(forward([first] + later, input, output), stand_ins)
+    == exactly(forward(later, input, output), stand_ins)
+      + weight * exactly(forward(later, first.target, output), stand_ins)
+
+  if later.last() is some(last) {
+    forward_by_first_edge(first, later[..later.size - 1], input, output, stand_ins)
+    forward_by_first_edge(first, later[..later.size - 1], input, last.operand, stand_ins)
+  }
+}
 
 spec fn is_spoiled(slope: F64?) -> Bool { slope is some(number) and not number.is_finite() }
 
