@@ -1,0 +1,127 @@
+// This file is only here for its proofs, and the package's users can't import it.
+//
+// Each built-in function gives its mode the partial derivatives that are listed here, for all
+// operands. A proof about floats needs them rounded as the code rounds them, so these claims can't
+// show that a formula is the right one. tests/functions.tests measures that.
+
+import ./autodiff { Mode }
+import ./tests/operations { Operation, apply }
+import ./tests/spy { Named, Spy }
+
+// Each function but min and max is one primitive, and returns its result.
+pub fn built_in(edit spy: Spy, operation: Operation, a: Named, b: Named) -> Named {
+  require operation is not :min | :max
+
+  claim is_one_call(old spy, spy, result, paired(a, b, partials_of(operation, a.primal, b.primal)))
+
+  apply(edit spy, operation, a, b)
+}
+
+spec fn is_one_call(before: Spy, after: Spy, returned: Named, partials: [(Int, F64)]) -> Bool {
+  identical(after.calls, before.calls + [partials]) and returned.id == after.calls.size
+}
+
+spec fn paired(a: Named, b: Named, partials: (F64, F64?)) -> [(Int, F64)] {
+  by_b = partials.1 else return [(a.id, partials.0)]
+  [(a.id, partials.0), (b.id, by_b)]
+}
+
+// With respect to a, and to b if the function has a second operand.
+spec fn partials_of(operation: Operation, a: F64, b: F64) -> (F64, F64?) {
+  radius = b.hypot(a)
+  match operation {
+    :add => (1.0, 1.0)
+    :sub => (1.0, -1.0)
+    :mul => (b, a)
+    :div => (1.0 / b, -(a / b) / b)
+    :neg => (-1.0, none)
+    :offset => (1.0, none)
+    :scale => (-1.5, none)
+    :square => (2.0 * a, none)
+    :sqrt => (0.5 / a.sqrt(), none)
+    :cube => (power_rule(a, 3), none)
+    :inverse_square => (power_rule(a, -2), none)
+    :pow => (by_base(a, b), if a == 0.0 and b > 0.0 { 0.0 } else { a.pow(b) * a.ln() })
+    :exp | :expm1 => (a.exp(), none)
+    :ln => (1.0 / a, none)
+    :log1p => (1.0 / (1.0 + a), none)
+    :sin => (a.cos(), none)
+    :cos => (-a.sin(), none)
+    :tan => (1.0 + a.tan() * a.tan(), none)
+    :asin => (1.0 / ((1.0 - a) * (1.0 + a)).sqrt(), none)
+    :acos => (-(1.0 / ((1.0 - a) * (1.0 + a)).sqrt()), none)
+    :atan => (1.0 / (1.0 + a * a), none)
+    :atan2 => (b / radius / radius, -a / radius / radius)
+    :hypot => (cosine(a, a, b), cosine(b, a, b))
+    :sinh => (a.cosh(), none)
+    :cosh => (a.sinh(), none)
+    :tanh => ((1.0 / a.cosh()) * (1.0 / a.cosh()), none)
+    :abs => (if a > 0.0 { 1.0 } else if a < 0.0 { -1.0 } else { a }, none)
+    :min | :max => (F64.nan(), F64.nan())
+  }
+}
+
+// n xⁿ⁻¹
+spec fn power_rule(x: F64, n: Int) -> F64 {
+  if n == 0 { 0.0 } else if n > 0 { F64(n) * x.powi(n - 1) } else { F64(n) * (x.powi(n) / x) }
+}
+
+// y xʸ⁻¹
+spec fn by_base(x: F64, y: F64) -> F64 {
+  if y == 0.0 { return 0.0 }
+  power = x.pow(y)
+  if power.is_finite() and power.abs() >= F64.smallest_normal() {
+    y * (power / x)
+  } else {
+    y * x.pow(y - 1.0)
+  }
+}
+
+// One side of a right triangle, over its hypotenuse.
+spec fn cosine(side: F64, x: F64, y: F64) -> F64 {
+  if x.hypot(y) == 0.0 { return 0.0 }
+  if x.hypot(y).is_finite() { side / x.hypot(y) } else { side / 2.0 / (x / 2.0).hypot(y / 2.0) }
+}
+
+// These return one operand as it is, and the first in a tie. A NaN spoils the slopes of both.
+pub fn min_or_max(edit spy: Spy, is_min: Bool, a: Named, b: Named) -> Named {
+  spec is_b_chosen = if is_min { b.primal < a.primal } else { b.primal > a.primal }
+  claim if a.primal.is_nan() or b.primal.is_nan() {
+    is_one_call(old spy, spy, result, [(a.id, F64.nan()), (b.id, F64.nan())])
+  } else {
+    identical(spy, old spy) and identical(result, if is_b_chosen { b } else { a })
+  }
+
+  if is_min { spy.min(a, b) } else { spy.max(a, b) }
+}
+
+// An Operation fixes the plain numbers that these three take, so they're proved here for all
+// others.
+
+pub fn offset(edit spy: Spy, x: Named, amount: F64) -> Named {
+  claim is_one_call(old spy, spy, result, [(x.id, 1.0)])
+
+  spy.offset(x, amount)
+}
+
+pub fn scale(edit spy: Spy, x: Named, factor: F64) -> Named {
+  claim is_one_call(old spy, spy, result, [(x.id, factor)])
+
+  spy.scale(x, factor)
+}
+
+pub fn powi(edit spy: Spy, x: Named, exponent: Int) -> Named {
+  claim is_one_call(old spy, spy, result, [(x.id, power_rule(x.primal, exponent))])
+
+  spy.powi(x, exponent)
+}
+
+// A sum starts from a constant, and adds each term once, with a partial of 1.
+pub fn sum(terms: [Named]) -> (Spy, Named) {
+  claim result.0.calls.size == terms.size and result.1.id == terms.size
+  claim every i, term in terms { identical(result.0.calls[i], [(i, 1.0), (term.id, 1.0)]) }
+
+  var spy = Spy { calls: [] }
+  total = spy.sum(terms)
+  (spy, total)
+}
