@@ -5,7 +5,7 @@
 // branches.
 
 import ./autodiff {
-  Mode, Scalar, derivative, evaluate, forward_jacobian, gradient, reverse_jacobian,
+  Mode, Scalar, Tape, derivative, evaluate, forward_jacobian, gradient, reverse_jacobian,
 }
 import ./chain_rule { reported }
 import ./tests/programs { Step, plain_run, run }
@@ -96,6 +96,22 @@ pub fn reverse_jacobian_rows(trace: [Call], at: [F64]) -> List<List<F64>> {
       identical(slope, reported(graph_of(trace, at.size).backward_slope(input, output)))
     }
   }
+
+  reverse_jacobian((edit m, inputs) => replay_on_tape(edit m, trace, inputs), at).rows
+}
+
+// A gradient runs the function once, and sweeps its tape once, however many inputs there are.
+pub fn gradient_cost(trace: [Call], at: [F64], output: Size) -> List<F64> {
+  require output < at.size + trace.size
+
+  claim replay_on_tape.calls.size == 1 and Tape.sweep.calls.size == 1
+  claim autodiff.pass_back.calls.size == graph_of(trace, at.size).edges.size
+
+  gradient((edit m, inputs) => replay_on_tape(edit m, trace, inputs)[output], at).slopes
+}
+
+pub fn reverse_jacobian_cost(trace: [Call], at: [F64]) -> List<List<F64>> {
+  claim replay_on_tape.calls.size == 1 and Tape.sweep.calls.size == result.size
 
   reverse_jacobian((edit m, inputs) => replay_on_tape(edit m, trace, inputs), at).rows
 }

@@ -94,6 +94,7 @@ pub Tape is Mode {
 // Returns the output's partial derivative with respect to each of the inputs, in one sweep. The
 // tape is unchanged, so you can ask about another output, or record more.
 pub fn Tape.slopes(self, output: Variable, inputs: [Variable]) -> List<F64> {
+  claim Tape.sweep.calls.size == 1
   claim result.size == inputs.size
   claim every i, input in inputs {
     input.node() is some(node)
@@ -112,6 +113,7 @@ pub fn Tape.slopes(self, output: Variable, inputs: [Variable]) -> List<F64> {
 // made from it. That differs from 0, which would turn the infinite partial of unused work into a
 // NaN.
 fn Tape.sweep(self, output: Variable) -> List<F64?> {
+  claim pass_back.calls.size == @links.size
   claim result.size == @values.size
   claim every node, adjoint in result { identical(adjoint, @slope_by_hand(output, node)) }
 
@@ -130,11 +132,18 @@ fn Tape.sweep(self, output: Variable) -> List<F64?> {
       )
     }
 
-    adjoint = adjoints[link.target] else continue
-    adjoints[link.operand] = (adjoints[link.operand] else 0.0) + link.partial * adjoint
+    pass_back(edit adjoints, link)
   }
 
   adjoints
+}
+
+// One step of a sweep. It's a function so that a claim can count the steps.
+fn pass_back(edit adjoints: [F64?], link: Link) {
+  require link.operand < link.target < adjoints.size
+
+  adjoint = adjoints[link.target] else return
+  adjoints[link.operand] = (adjoints[link.operand] else 0.0) + link.partial * adjoint
 }
 
 // Returns where a variable is among a tape's values, or none for a constant.
