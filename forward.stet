@@ -10,6 +10,9 @@ pub type Dual { primal: F64, rate: F64?, mark: Mark = unmarked }
 // An input that moves at the given rate. At a rate of 0 it's held constant. Give several inputs a
 // rate to get the derivative in that direction.
 pub fn Dual.new(value: F64, rate: F64) -> Dual {
+  claim identical(result.value(), value)
+  claim if rate == 0.0 { result.raw_rate() is none } else { identical(result.raw_rate(), rate) }
+
   Dual { primal: value, rate: if rate == 0.0 { none } else { rate } }
 }
 
