@@ -17,6 +17,8 @@ pub fn forward_jacobian<E>(f: fn(edit Forward, [Dual]) -> List<Dual> fails E, at
 
     for column in 0..at.size {
       invariant if column == 0 { identical(outputs, call_moving_only(f, at, 0, mark)) }
+
+      // The rows have their full length from the start, and the columns so far are filled in.
       invariant every row in rows { row.size == at.size }
       invariant every j in 0..column { is_column(rows, j, call_moving_only(f, at, j, mark)) }
 

@@ -38,7 +38,6 @@ pub proof fn unused_work_changes_nothing(edges: [Edge], at: Int, input: Int, out
   claim identical(rounded(forward(edges, input, output)), rounded(forward(rest, input, output)))
   claim identical(rounded(backward(edges, input, output)), rounded(backward(rest, input, output)))
 
-  prove identical(edges, edges[..at] + [edges[at]] + edges[at + 1..])
   forward_through(edges[..at], edges[at], edges[at + 1..], input, output)
   backward_through(edges[..at], edges[at], edges[at + 1..], input, output)
 }
@@ -50,8 +49,6 @@ pub proof fn missing_slope_is_never_hidden(edges: [Edge], at: Int, input: Int, o
 
   claim reported(rounded(forward(edges, input, output))).is_nan()
   claim reported(rounded(backward(edges, input, output))).is_nan()
-
-  prove identical(edges, edges[..at] + [edges[at]] + edges[at + 1..])
 
   forward_through(edges[..at], edges[at], edges[at + 1..], input, output)
   backward_through(edges[..at], edges[at], edges[at + 1..], input, output)

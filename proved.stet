@@ -1,8 +1,5 @@
-// This file is only here for its proofs, and the package's users can't import it.
-//
-// Differentiating a function never changes its value. A claim can't speak of every closure, so
-// these are about every program: any list of built-in functions, user's primitives, constants and
-// branches.
+// This file is only here for its proofs, and the package's users can't import it. It has the
+// claims about whole calls: their values, their slopes and their cost.
 
 import ./autodiff {
   Mode, Scalar, Tape, derivative, evaluate, forward_jacobian, gradient, reverse_jacobian,
@@ -10,6 +7,10 @@ import ./autodiff {
 import ./chain_rule { reported }
 import ./tests/programs { Step, plain_run, run }
 import ./tests/traces { Call, graph_of, replay_forward, replay_on_tape }
+
+// Differentiating a function never changes its value. A claim can't speak of every closure, so
+// these are about every program: any list of built-in functions, user's primitives, constants and
+// branches.
 
 pub fn evaluated_values(program: [Step], at: [F64]) -> List<F64> {
   claim identical(result, plain_run(program, at))

@@ -27,13 +27,13 @@ spec fn as_edges(links: [Link]) -> [Edge] {
   links.map(link => Edge { target: link.target, operand: link.operand, partial: link.partial })
 }
 
-internal spec fn as_nodes(partials: [(Variable, F64)]) -> [(Int?, F64)] {
+spec fn as_nodes(partials: [(Variable, F64)]) -> [(Int?, F64)] {
   partials.map(((variable, partial)) => (variable.node(), partial))
 }
 
 // The chain rule's slope, or none if the output is a constant.
-internal spec fn Tape.slope_by_hand(self, output: Variable, input: Int) -> F64? {
-  chain_rule.rounded(chain_rule.backward(@edges(), input, try output.node()))
+internal spec fn slope_by_hand(edges: [Edge], input: Int, output: Variable) -> F64? {
+  chain_rule.rounded(chain_rule.backward(edges, input, try output.node()))
 }
 
 pub fn Tape.new() -> Tape { Tape.marked(unmarked) }
@@ -75,12 +75,7 @@ pub Tape is Mode {
 
     target = @values.size
     links_before = @links.size
-    for done, (variable, partial) in partials {
-      invariant identical(
-        as_edges(@links),
-        old @edges() + chain_rule.edges_to(target, value, as_nodes(partials)[..done]),
-      )
-
+    for (variable, partial) in partials {
       operand = variable.position_in(@values, @mark) else continue
       @links.push(Link { target, operand, partial: partial_within_domain(value, partial) })
     }
@@ -98,7 +93,7 @@ pub fn Tape.slopes(self, output: Variable, inputs: [Variable]) -> List<F64> {
   claim result.size == inputs.size
   claim every i, input in inputs {
     input.node() is some(node)
-      and identical(result[i], chain_rule.reported(@slope_by_hand(output, node)))
+      and identical(result[i], chain_rule.reported(slope_by_hand(@edges(), node, output)))
   }
 
   adjoints = @sweep(output)
@@ -115,21 +110,14 @@ pub fn Tape.slopes(self, output: Variable, inputs: [Variable]) -> List<F64> {
 fn Tape.sweep(self, output: Variable) -> List<F64?> {
   claim pass_back.calls.size == @links.size
   claim result.size == @values.size
-  claim every node, adjoint in result { identical(adjoint, @slope_by_hand(output, node)) }
+  claim every node, adjoint in result { identical(adjoint, slope_by_hand(@edges(), node, output)) }
 
   var adjoints = List<F64?>.filled(@values.size, none)
   if output.position_in(@values, @mark) is some(position) { adjoints[position] = 1.0 }
 
   for done, link in reverse @links {
     invariant every node, adjoint in adjoints {
-      identical(
-        adjoint,
-        if output.node() is some(end) {
-          chain_rule.rounded(chain_rule.backward(@edges()[done..], node, end))
-        } else {
-          none
-        },
-      )
+      identical(adjoint, slope_by_hand(@edges()[done..], node, output))
     }
 
     pass_back(edit adjoints, link)

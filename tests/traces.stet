@@ -3,7 +3,7 @@
 // loops, is a list of such calls, which is its trace. Its numbers are its inputs, followed by the
 // result of each call.
 
-import ../autodiff { Dual, Forward, Mode, Tape, Variable, as_nodes, chained_rate }
+import ../autodiff { Dual, Forward, Mode, Tape, Variable, chained_rate }
 import ../chain_rule { Edge, backward, edges_to, forward, rounded }
 
 // Each Size is the position of an earlier number.
@@ -63,6 +63,11 @@ pub spec fn Graph.backward_slope(self, input: Int, number: Int) -> F64? {
   rounded(backward(@edges, input, try @nodes[number]))
 }
 
+fn looked_up<N: Plain>(numbers: [N], partials: [(Size, F64)]) -> List<(N, F64)> {
+  partials.map(((at, partial)) => (numbers[at], partial))
+}
+
+// Makes a trace's calls on a tape that has only its inputs, and returns all of its numbers.
 pub fn replay_on_tape(edit tape: Tape, trace: [Call], inputs: [Variable]) -> List<Variable> {
   proved require tape.size() == inputs.size and tape.edges().is_empty()
   proved require every i, input in inputs { input.node() == i }
@@ -71,8 +76,6 @@ pub fn replay_on_tape(edit tape: Tape, trace: [Call], inputs: [Variable]) -> Lis
 
   var numbers = copy inputs
   for done, call in trace {
-    invariant is_recorded(graph_of(trace[..done], inputs.size), tape, numbers)
-
     numbers.push(record(edit tape, call, numbers, proof_only(graph_of(trace[..done], inputs.size))))
   }
 
@@ -89,11 +92,7 @@ fn record(edit tape: Tape, call: Call, numbers: [Variable], graph: ProofOnly<Gra
 
   match call {
     :constant(value) => tape.constant(value)
-    :primitive(value, partials) => {
-      operands = partials.map(((at, partial)) => (numbers[at], partial))
-      prove identical(as_nodes(operands), operands_in(graph, partials))
-      tape.primitive(value, operands)
-    }
+    :primitive(value, partials) => tape.primitive(value, looked_up(numbers, partials))
   }
 }
 
@@ -104,6 +103,7 @@ spec fn is_recorded(graph: Graph, tape: Tape, numbers: [Variable]) -> Bool {
     and every i, number in numbers { number.node() == graph.nodes[i] }
 }
 
+// The same, on dual numbers.
 pub fn replay_forward(edit m: Forward, trace: [Call], inputs: [Dual]) -> List<Dual> {
   spec graph = graph_of(trace, inputs.size)
   claim result.size == inputs.size + trace.size
@@ -114,13 +114,14 @@ pub fn replay_forward(edit m: Forward, trace: [Call], inputs: [Dual]) -> List<Du
   var numbers = copy inputs
   for done, call in trace {
     invariant numbers.size == inputs.size + done
+
+    // The numbers so far have the slopes that the graph so far gives them.
     invariant every input in 0..inputs.size {
       if moves_only(inputs, input) {
         has_slopes(graph_of(trace[..done], inputs.size), input, numbers)
       }
     }
 
-    spec graph_before = graph_of(trace[..done], inputs.size)
     spec before = numbers
     number = carry_out(edit m, call, numbers)
     numbers.push(number)
@@ -142,11 +143,7 @@ fn carry_out(edit m: Forward, call: Call, numbers: [Dual]) -> Dual {
 
   match call {
     :constant(value) => m.constant(value)
-    :primitive(value, partials) => {
-      operands = partials.map(((at, partial)) => (numbers[at], partial))
-      prove identical(operands, duals_in(numbers, partials))
-      m.primitive(value, operands)
-    }
+    :primitive(value, partials) => m.primitive(value, looked_up(numbers, partials))
   }
 }
 
@@ -179,6 +176,8 @@ pub spec fn has_slopes(graph: Graph, input: Int, numbers: [Dual]) -> Bool {
     and every i, number in numbers { identical(number.raw_rate(), graph.forward_slope(input, i)) }
 }
 
+// The rest are lemmas for `replay_forward`.
+
 proof fn one_more_call(trace: [Call], inputs: Size, input: Int, numbers: [Dual], number: Dual) {
   require trace.size > 0, 0 <= input < inputs
 
@@ -193,13 +192,6 @@ proof fn one_more_call(trace: [Call], inputs: Size, input: Int, numbers: [Dual],
   added = edges_of(call, graph)
   prove every node in 0..graph.size {
     identical(forward(graph.edges + added, input, node), forward(graph.edges, input, node))
-  } by {
-    later_edges_change_nothing(graph.edges, added, input, node)
-  }
-
-  after = graph_of(trace, inputs)
-  prove every i in 0..numbers.size {
-    identical(after.forward_slope(input, i), graph.forward_slope(input, i))
   }
 
   if call is :primitive(value, partials) {
@@ -209,8 +201,6 @@ proof fn one_more_call(trace: [Call], inputs: Size, input: Int, numbers: [Dual],
       later_edges_change_nothing([], graph.edges, input, graph.size)
     }
   }
-
-  prove identical(number.raw_rate(), after.forward_slope(input, numbers.size))
 }
 
 proof fn later_edges_change_nothing(edges: [Edge], added: [Edge], input: Int, node: Int) {
@@ -249,7 +239,5 @@ proof fn new_node_has_chained_rate(
     if node is some(operand) {
       later_edges_change_nothing(edges, edges_to(target, value, earlier), input, operand)
     }
-  } else {
-    later_edges_change_nothing([], edges, input, target)
   }
 }
