@@ -114,6 +114,18 @@ test "a call can have a hundred inside it, and a panic leaves none of them activ
   expect slope_through(100) == 2.0
 }
 
+fn added_further_in(captured: Dual, calls: Size) -> F64 {
+  forward_slope(:single, (edit m, y) => {
+    if calls == 1 { m.add(captured, y) } else { m.constant(added_further_in(captured, calls - 1)) }
+  })
+}
+
+test "the outermost call's number is refused at every depth" {
+  calls = each(1..=100)
+  expect foreign_dual
+    == panic_of(() => forward_slope(:single, (edit m, x) => m.constant(added_further_in(x, calls))))
+}
+
 const slope_at_build_time = slope_through(2)
 
 test "calls work in a constant, and side by side on several threads" {
