@@ -2,10 +2,11 @@
 
 part of autodiff
 
-// A value, and its rate of change as the inputs move. A constant has no rate, which differs from a
-// rate of 0: the operations on a constant aren't differentiated at all, just as they aren't on a
-// tape.
-pub type Dual { primal: F64, rate: F64?, mark: Mark = unmarked }
+// A value, and its rate of change as the inputs move. A constant has no mark, which differs from
+// merely having a rate of 0: the operations on a constant aren't differentiated at all, just as
+// they aren't on a tape.
+pub type Dual { primal: F64, rate: F64 = 0.0, mark: Mark? = none }
+  claim if @mark is none { identical(@rate, 0.0) }
 
 // An input that moves at the given rate. At a rate of 0 it's held constant. Give several inputs a
 // rate to get the derivative in that direction.
@@ -13,30 +14,35 @@ pub fn Dual.new(value: F64, rate: F64) -> Dual {
   claim identical(result.value(), value)
   claim if rate == 0.0 { result.raw_rate() is none } else { identical(result.raw_rate(), rate) }
 
-  Dual { primal: value, rate: if rate == 0.0 { none } else { rate } }
+  if rate == 0.0 { Dual { primal: value } } else { Dual { primal: value, rate, mark: unmarked } }
 }
 
 fn Dual.input(value: F64, mark: Mark) -> Dual { Dual { primal: value, rate: 1.0, mark } }
 
-internal spec fn Dual.raw_rate(self) -> F64? { @rate }
+// The rate in the chain rule's terms, where a constant has none.
+internal spec fn Dual.raw_rate(self) -> F64? {
+  if @mark is none { none } else { @rate }
+}
 
 // The chain rule for one operation: each operand that moves adds its rate times its partial.
 internal spec fn chained_rate(value: F64, partials: [(Dual, F64)]) -> F64? {
   (operand, partial) = partials.last() else return none
   earlier = chained_rate(value, partials[..partials.size - 1])
-  chain_rule.with_term(earlier, chain_rule.partial_at(value, partial), operand.rate)
+  chain_rule.with_term(earlier, chain_rule.partial_at(value, partial), operand.raw_rate())
 }
 
 // The derivative of this number, in the direction that the inputs move.
 pub fn Dual.slope(self) -> F64 {
   claim identical(result, chain_rule.reported(@raw_rate()))
 
-  finite_or_nan(@rate else 0.0)
+  finite_or_nan(@rate)
 }
 
 // The slope of an output of the call that has this mark.
 fn Dual.slope_in(self, mark: Mark) -> F64 {
-  if @rate is not none and @mark != mark { refuse_foreign_dual() }
+  claim identical(result, chain_rule.reported(@raw_rate()))
+
+  if @mark is some(own) and own != mark { refuse_foreign_dual() }
   @slope()
 }
 
@@ -53,22 +59,22 @@ pub data Forward {}
 pub Forward is Mode {
   Number = Dual
 
-  fn constant(self, value: F64) -> Dual { Dual { primal: value, rate: none } }
+  fn constant(self, value: F64) -> Dual { Dual { primal: value } }
 
   fn primitive(edit self, value: F64, partials: [(Dual, F64)]) -> Dual {
     claim identical(result.raw_rate(), chained_rate(value, partials))
 
-    var total: F64? = none, mark = unmarked
+    var total = Dual { primal: value }
     for done, (operand, partial) in partials {
-      invariant identical(total, chained_rate(value, partials[..done]))
+      invariant identical(total.raw_rate(), chained_rate(value, partials[..done]))
 
-      rate = operand.rate else continue
-      if total is not none and operand.mark != mark { refuse_foreign_dual() }
-      mark = operand.mark
-      total = (total else 0.0) + partial_within_domain(value, partial) * rate
+      mark = operand.mark else continue
+      if total.mark is some(earlier) and earlier != mark { refuse_foreign_dual() }
+      total.mark = mark
+      total.rate += partial_within_domain(value, partial) * operand.rate
     }
 
-    Dual { primal: value, rate: total, mark }
+    total
   }
 }
 

@@ -36,7 +36,7 @@ pub fn forward_jacobian<E>(f: fn(edit Forward, [Dual]) -> List<Dual> fails E, at
 
 spec fn is_column(rows: [List<F64>], column: Int, outputs: [Dual]) -> Bool {
   rows.size == outputs.size and every i, row in rows {
-    0 <= column < row.size and identical(row[column], chain_rule.reported(outputs[i].rate))
+    0 <= column < row.size and identical(row[column], chain_rule.reported(outputs[i].raw_rate()))
   }
 }
 
