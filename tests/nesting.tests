@@ -133,6 +133,18 @@ test "calls work in a constant, and side by side on several threads" {
   expect parallel.filled_by(1000, i => slope_through(i % 4)) == List.filled(1000, 2.0)
 }
 
+test "an inner call on another task or thread refuses an outer number too" {
+  expect foreign_dual == panic_of(() => forward_slope(:single, (edit m, x) => {
+    m.constant(tasks.map_index(1, _ => slope_of_sum(x))[0])
+  }))
+
+  expect foreign_dual == panic_of(() => forward_slope(:single, (edit m, x) => {
+    m.constant(parallel.filled_by(1000, i => if i == 999 { slope_of_sum(x) } else { 0.0 })[0])
+  }))
+}
+
+fn slope_of_sum(captured: Dual) -> F64 { derivative((edit m, y) => m.add(captured, y), 1.0).slope }
+
 // Waits in the outer call, and then makes an inner one that may use its number.
 fn slope_after(wait: Duration, is_captured: Bool) -> F64 {
   forward_slope(:single, (edit m, x) => {
