@@ -2,7 +2,8 @@
 
 ## Open questions about the spec
 - **Should derivatives nest?** The spec asks for first derivatives, and has a primitive supply its
-  partial derivatives as data. So those are plain numbers, and there are no second derivatives.
+  partial derivatives as data. So those are plain numbers, and there are no second derivatives. An inner call
+  refuses an outer call's number, since taking it as a constant would silently lose the outer slope.
 - **Do the modes have to agree at the ends of F64's range?** They multiply the same partial derivatives
   in opposite orders, so a product may overflow or underflow in only one of them. We count that as
   rounding. An overflow gives NaN, and an underflow gives 0, as in any F64 arithmetic.
@@ -18,7 +19,7 @@
    spoil a derivative.
 6. If my result comes through a step that's outside its domain or has no finite slope, I get NaN for
    the derivatives through that step, and never a plausible number.
-7. A number that my closure captured from an enclosing call is refused, and never gives a wrong slope.
+7. A number that my closure captured from an enclosing call never gives me a wrong slope. It's refused.
 
 ## Other rules
 - Zero times an infinite slope is NaN. So `sqrt(x * x)` has no slope at 0, where `abs` and `hypot` do.

@@ -68,8 +68,8 @@ test "dual numbers give the slope in any direction" {
 ```
 
 Use a number only with the tape or the call that it came from. You can make one call inside another, up
-to 100 deep, but the inner call panics if it's given the outer one's `x`. Give it `m.constant(x.value())`.
-What it returns is plain F64s, so there are no second derivatives.
+to 100 deep, but the inner call panics if it computes with the outer one's `x`. Write
+`m.constant(x.value())` there. The inner call returns plain F64s, so there are no second derivatives.
 
 ## Kinks and domains
 - `abs` has slope 0 at 0, and so has `hypot` at the origin. A tie in `min` or `max` goes to the first operand.
@@ -78,29 +78,61 @@ What it returns is plain F64s, so there are no second derivatives.
   `ln(-1)`, or whose slope isn't finite, such as `sqrt(0)`. Work that the output doesn't use has no effect.
 
 ## Speed
-Plain evaluation runs as fast as the same F64 code by hand. A gradient takes 5 to 10 ns for each
-arithmetic operation, and about 50 to 70 bytes. In bench/, from a hundred inputs to a million, that's 7
-to 11 evaluations of a function of `exp` and `sin`, and 40 to 70 of one that's all cheap arithmetic.
+Plain evaluation runs as fast as the same F64 code by hand. A gradient takes about 50 to 70 bytes for each
+arithmetic operation, and 5 to 10 ns while its tape is small. A tape of hundreds of megabytes takes two or
+three times as long for each, mostly to get fresh memory from the system. These are a gradient's costs in
+bench/, in evaluations, over several runs on one machine.
+
+| Inputs | All cheap arithmetic | A function of `exp` and `sin` |
+|-|-|-|
+| 100 | 55 to 60 | 8 to 9 |
+| 10,000 | 65 to 75 | 10 to 11 |
+| 1,000,000 | 100 to 145 | 16 to 21 |
 
 ## What's checked
-**Proved**
-- All five calls return exactly the values that F64's own arithmetic gives, for any sequence of built-in
-  functions, constants, branches and a sample primitive (proved.stet). Any primitive has the value that
-  you give it, in every mode.
-- Recording a primitive adds at most one value to the tape, and one link for each of its operands.
+**Proved,** of the calls that return
+- *Values.* All five calls return exactly the values that F64's own arithmetic gives, for any sequence of
+  built-in functions, constants, branches and a sample primitive. Any primitive has the value that you give
+  it, in every mode (proved.stet).
+- *The chain rule.* For any sequence of constants and primitives, with any operands and partials, each slope
+  from the four calls that give slopes is the chain rule's sum, worked out in F64s, to the last bit
+  (proved.stet, chain_rule.stet). So is each step of a Dual that you made, and each sweep of your own Tape.
+- *The modes agree.* Their two sums are equal when they're worked out exactly (laws.stet).
+- *Unused work.* Take away a partial that's on no path from an input to an output, and that slope stays the
+  same to the last bit. With no path at all, the slope is exactly 0 (laws.stet).
+- *Missing slopes.* A slope is finite or NaN. In both modes, it's NaN if any of its paths goes through a
+  step whose value is NaN, or whose partial isn't finite (laws.stet).
+- *Built-in functions.* For all operands, each is one primitive whose partials are the formulas listed in
+  partials.stet, except that `sum` is one for each term, and `min` and `max` are none unless there's a NaN.
+- *Cost.* A gradient runs your function once, and sweeps once, with one step for each link on the tape. A
+  reverse Jacobian sweeps once for each output. Recording a primitive adds at most one value to the tape,
+  and one link for each of its operands.
 - No index or integer in the package goes out of range.
 
+**Where the proofs stop**
+- A claim can't speak of every closure. The step from sequences of primitives to your function, and from
+  the mode in partials.stet to the others, rests on the types: generic code can do nothing else with a mode.
+  `forward_jacobian` also needs your function to do the same thing at each call.
+- The formulas in partials.stet are the code's own, so that proof only shows that no operand is an
+  exception to them.
+- Nothing bounds the rounding, or says that a slope isn't NaN. A product can overflow in just one mode.
+- The claims on cost count sweeps and their steps, and wouldn't see other work.
+
 **Only tested**
-- The derivatives themselves. Each built-in function is compared with slopes measured from its values.
-  Both modes are compared with the chain rule on random programs, which include kinks, branches and NaNs.
-- The rules for kinks and domains, and that each built-in function but `sum` records at most one operation.
-- That a gradient's time grows in proportion to the tape. A script takes one of a million inputs, and
-  bench/ times it against plain evaluation.
+- That the built-in formulas are the right derivatives, and the rules for kinks and domains. Each function
+  is compared with slopes measured from its values, and `sum` with exact ones.
+- That valid calls return, that rounding stays small, and that a slope is NaN only where it should be. Both
+  modes are compared with the chain rule on random programs, which include kinks, branches and NaNs.
+- A gradient's time. test/cost.stet compares it with an evaluation's, for up to 5,000 inputs, and
+  test/large.stet takes one of a million.
+- The refusals below.
 
 **Checked as it runs,** by a panic
-- A call refuses a number from a call that it's inside, or that was inside it, and one from a Tape or a
-  Dual that you made. That covers operands and outputs. A constant can be used anywhere.
-- Two tapes that you made, or two calls in a row, are only partly told apart. A tape refuses the other's
-  number unless its own at that position has the same value, and a Dual that you kept isn't noticed.
+- A call refuses a result that depends on a number from a call that it's inside, from one that was inside
+  it, or from a Tape or a Dual that you made. A constant can be used anywhere.
+- Two tapes that you made, or two calls of which neither is inside the other, are only partly told apart. A
+  tape refuses the other's number unless its own at that position has the same value. A Dual that you kept
+  from an earlier call may not be noticed.
+- A call refuses to start if it's inside more than 100 others.
 - A tape refuses to give a slope with respect to a constant.
 - `forward_jacobian` refuses a function whose number of outputs changes between calls.
