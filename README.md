@@ -103,7 +103,8 @@ bench/, in evaluations, over several runs on one machine.
 - *Missing slopes.* A slope is finite or NaN. In both modes, it's NaN if any of its paths goes through a
   step whose value is NaN, or whose partial isn't finite (laws.stet).
 - *Built-in functions.* For all operands, each is one primitive whose partials are the formulas listed in
-  partials.stet, except that `sum` is one for each term, and `min` and `max` are none unless there's a NaN.
+  partials.stet. But `sum` is one for each term, and `min` and `max` return an operand as it is, unless
+  either is NaN.
 - *Cost.* A gradient runs your function once, and sweeps once, with one step for each link on the tape. A
   reverse Jacobian sweeps once for each output. Recording a primitive adds at most one value to the tape,
   and one link for each of its operands.
