@@ -6,10 +6,7 @@ import autodiff {
 }
 import parallel
 import tasks
-import ./helpers { panic_of }
-
-const foreign_dual = "this Dual belongs to another call"
-const foreign_variable = "this Variable was recorded on another tape"
+import ./helpers { Misuse, foreign_dual, foreign_variable, misused, panic_of }
 
 // Each slope is taken at 1, so that an outer and an inner input have the same value and position.
 type Call = single | jacobian
@@ -25,18 +22,6 @@ fn reverse_slope(call: Call, f: fn(edit Tape, Variable) -> Variable) -> F64 {
   match call {
     :single => gradient((edit m, xs) => f(edit m, xs[0]), [1.0]).slopes[0]
     :jacobian => reverse_jacobian((edit m, xs) => [f(edit m, xs[0])], [1.0]).rows[0][0]
-  }
-}
-
-// The ways that an inner call can come to depend on an outer call's number.
-type Misuse = first_operand | second_operand | output | source_of_output
-
-fn misused<M: Mode>(edit m: M, misuse: Misuse, captured: M.Number, own: M.Number) -> M.Number {
-  match misuse {
-    :first_operand => m.add(captured, own)
-    :second_operand => m.add(own, captured)
-    :output => captured
-    :source_of_output => m.square(captured)
   }
 }
 
