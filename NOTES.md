@@ -19,7 +19,8 @@
    spoil a derivative.
 6. If my result comes through a step that's outside its domain or has no finite slope, I get NaN for
    the derivatives through that step, and never a plausible number.
-7. A number that my closure captured from an enclosing call never gives me a wrong slope. It's refused.
+7. A number that my closure captured from an enclosing call, or kept from another point or another
+   column of a Jacobian, never gives me a wrong slope. It's refused.
 
 ## Other rules
 - Zero times an infinite slope is NaN. So `sqrt(x * x)` has no slope at 0, where `abs` and `hypot` do.

@@ -67,9 +67,12 @@ test "dual numbers give the slope in any direction" {
 }
 ```
 
-Use a number only with the tape or the call that it came from. You can make one call inside another, up
-to 100 deep, but the inner call panics if it computes with the outer one's `x`. Write
-`m.constant(x.value())` there. The inner call returns plain F64s, so there are no second derivatives.
+## Where a number can be used
+Use a number only with its own tape, or in the run of your function that made it. To use its value
+anywhere else, write `m.constant(x.value())`. Most mistakes cause a panic, and the last section says which.
+- Start each run with an empty cache, if you keep one. `forward_jacobian` makes a run for each input.
+- You can make one call inside another, up to 100 deep, but the inner call can't compute with the outer
+  one's numbers. It returns plain F64s, so there are no second derivatives.
 
 ## Kinks and domains
 - `abs` has slope 0 at 0, and so has `hypot` at the origin. A tie in `min` or `max` goes to the first operand.
@@ -130,10 +133,10 @@ bench/, in evaluations, over several runs on one machine.
 
 **Checked as it runs,** by a panic
 - A call refuses a result that depends on a number from a call that it's inside, from one that was inside
-  it, or from a Tape or a Dual that you made. A constant can be used anywhere.
-- Two tapes that you made, or two calls of which neither is inside the other, are only partly told apart. A
-  tape refuses the other's number unless its own at that position has the same value. A Dual that you kept
-  from an earlier call may not be noticed.
+  it, from another column of the same `forward_jacobian`, or from a Tape or a Dual that you made. It also
+  refuses one from a call at another point, which it knows by a 56-bit hash. A constant can be used anywhere.
+- Two tapes that you made, or two calls in a row at the same point, are only partly told apart. A tape
+  refuses the other's number unless its own at that position has the same value. A Dual isn't noticed.
 - A call refuses to start if it's inside more than 100 others.
 - A tape refuses to give a slope with respect to a constant.
 - `forward_jacobian` refuses a function whose number of outputs changes between calls.

@@ -6,10 +6,11 @@
 
 pub module
 
-part functions, forward, reverse, jacobian, nesting
+part functions, forward, reverse, jacobian, marks
 
 must only panic explicitly
 
+import splitmix
 import ./chain_rule { Edge }
 
 // What every mode's numbers have in common.

@@ -2,11 +2,11 @@
 
 part of autodiff
 
-// A value, and its rate of change as the inputs move. A constant has no mark, which differs from
-// merely having a rate of 0: the operations on a constant aren't differentiated at all, just as
-// they aren't on a tape.
-pub type Dual { primal: F64, rate: F64 = 0.0, mark: Mark? = none }
-  claim if @mark is none { identical(@rate, 0.0) }
+// A value, and its rate of change as the inputs move. Not moving differs from merely having a rate
+// of 0: the operations on such a number aren't differentiated at all, just as a constant's aren't
+// on a tape. A constant has no mark, unlike an input that's held for one column of a Jacobian.
+pub type Dual { primal: F64, rate: F64 = 0.0, is_moving: Bool = false, mark: Mark? = none }
+  claim if @is_moving { @mark is not none } else { identical(@rate, 0.0) }
 
 // An input that moves at the given rate. At a rate of 0 it's held constant. Give several inputs a
 // rate to get the derivative in that direction.
@@ -14,14 +14,18 @@ pub fn Dual.new(value: F64, rate: F64) -> Dual {
   claim identical(result.value(), value)
   claim if rate == 0.0 { result.raw_rate() is none } else { identical(result.raw_rate(), rate) }
 
-  if rate == 0.0 { Dual { primal: value } } else { Dual { primal: value, rate, mark: unmarked } }
+  if rate == 0.0 { Dual { primal: value } } else { Dual.moving(value, rate, unmarked) }
 }
 
-fn Dual.input(value: F64, mark: Mark) -> Dual { Dual { primal: value, rate: 1.0, mark } }
+fn Dual.moving(value: F64, rate: F64, mark: Mark) -> Dual {
+  Dual { primal: value, rate, is_moving: true, mark }
+}
+
+fn Dual.held(value: F64, mark: Mark) -> Dual { Dual { primal: value, mark } }
 
 // The rate in the chain rule's terms, where a constant has none.
 internal spec fn Dual.raw_rate(self) -> F64? {
-  if @mark is none { none } else { @rate }
+  if @is_moving { @rate } else { none }
 }
 
 // The chain rule for one operation: each operand that moves adds its rate times its partial.
@@ -38,7 +42,7 @@ pub fn Dual.slope(self) -> F64 {
   finite_or_nan(@rate)
 }
 
-// The slope of an output of the call that has this mark.
+// The slope of an output of the run that has this mark.
 fn Dual.slope_in(self, mark: Mark) -> F64 {
   claim identical(result, chain_rule.reported(@raw_rate()))
 
@@ -71,6 +75,8 @@ pub Forward is Mode {
       mark = operand.mark else continue
       if total.mark is some(earlier) and earlier != mark { refuse_foreign_dual() }
       total.mark = mark
+      if not operand.is_moving { continue }
+      total.is_moving = true
       total.rate += partial_within_domain(value, partial) * operand.rate
     }
 
@@ -82,9 +88,9 @@ pub data Derivative { value: F64, slope: F64 }
 
 // Differentiates a function of one number, in one forward pass.
 pub fn derivative<E>(f: fn(edit Forward, Dual) -> Dual fails E, at: F64) -> Derivative fails E {
-  with_new_mark(mark => {
+  with_mark_at([at], mark => {
     var forward = Forward {}
-    output = f(edit forward, Dual.input(at, mark))
+    output = f(edit forward, Dual.moving(at, 1.0, mark))
     Derivative { value: output.value(), slope: output.slope_in(mark) }
   })
 }

@@ -9,7 +9,7 @@ pub data Jacobian { values: List<F64>, rows: List<List<F64>> }
 // thing each time.
 pub fn forward_jacobian<E>(f: fn(edit Forward, [Dual]) -> List<Dual> fails E, at: [F64]) -> Jacobian
     fails E {
-  with_new_mark(mark => {
+  with_mark_at(at, mark => {
     // The first column's call also gives the values, so it's made even if there are no inputs.
     var outputs = call_moving_only(f, at, 0, mark)
     values = outputs.map(output => output.value())
@@ -27,7 +27,9 @@ pub fn forward_jacobian<E>(f: fn(edit Forward, [Dual]) -> List<Dual> fails E, at
         panic("the function's number of outputs changed between calls")
       }
 
-      for row, output in outputs { rows[row][column] = output.slope_in(mark) }
+      for row, output in outputs {
+        rows[row][column] = output.slope_in(mark_of_column(mark, column))
+      }
     }
 
     Jacobian { values, rows }
@@ -45,14 +47,13 @@ fn call_moving_only<E>(
   f: fn(edit Forward, [Dual]) -> List<Dual> fails E,
   at: [F64],
   column: Size,
-  mark: Mark,
+  call: Mark,
 ) -> List<Dual> fails E {
   var forward = Forward {}
-  f(edit forward, List.filled_by(at.size, i => if i == column {
-    Dual.input(at[i], mark)
-  } else {
-    Dual(at[i], 0.0)
-  }))
+  mark = mark_of_column(call, column)
+  var inputs = at.map(value => Dual.held(value, mark))
+  if column < at.size { inputs[column] = Dual.moving(at[column], 1.0, mark) }
+  f(edit forward, inputs)
 }
 
 // Calls f once, and sweeps its tape once for each output, so it suits a function with few outputs.
@@ -60,7 +61,7 @@ pub fn reverse_jacobian<E>(
   f: fn(edit Tape, [Variable]) -> List<Variable> fails E,
   at: [F64],
 ) -> Jacobian fails E {
-  with_new_mark(mark => {
+  with_mark_at(at, mark => {
     var tape = Tape.marked(mark)
     inputs = tape.inputs(at)
     outputs = f(edit tape, inputs)

@@ -152,7 +152,7 @@ pub data Gradient { value: F64, slopes: List<F64> }
 // Differentiates a function of many numbers, with one call of it and one sweep.
 pub fn gradient<E>(f: fn(edit Tape, [Variable]) -> Variable fails E, at: [F64]) -> Gradient
     fails E {
-  with_new_mark(mark => {
+  with_mark_at(at, mark => {
     var tape = Tape.marked(mark)
     inputs = tape.inputs(at)
     output = f(edit tape, inputs)
