@@ -1,7 +1,8 @@
 // A number that's given to a tape that didn't record it, where a mark can't tell the tapes apart.
 
 import autodiff { Mode, Tape, Variable, gradient }
-import ./helpers { foreign_variable, panic_of }
+import ./helpers { are_same, foreign_variable, panic_of }
+import ./operations { Operation, apply }
 
 // At 0, a sine and a square have the same value, and different slopes.
 
@@ -28,4 +29,55 @@ test "a gradient refuses such a number from another function at the same point" 
 
     gradient((edit m, xs) => m.add(m.square(xs[0]), kept[0]), [0.0])
   })
+}
+
+// There are few values, so that two tapes' numbers often tie.
+type Small = Int where -1 <= it <= 1
+
+data Step { operation: Operation, a: Size, b: Size }
+
+type Steps = List<Step> where it.size <= 4
+
+// Returns a tape, and all of its numbers. The first two are its inputs.
+fn recorded(at: (Small, Small), steps: [Step]) -> (Tape, List<Variable>) {
+  var tape = Tape()
+  var numbers = tape.inputs([F64(at.0), F64(at.1)])
+  for step in steps {
+    (a, b) = (numbers[step.a % numbers.size], numbers[step.b % numbers.size])
+    numbers.push(apply(edit tape, step.operation, a, b))
+  }
+
+  (tape, numbers)
+}
+
+test "a tape refuses another's number, or gives it the slopes that its own tape does" (
+  at: (Small, Small),
+  before: Steps,
+  step: Step,
+  after: Steps,
+) {
+  (source, numbers) = recorded(at, before + [step] + after)
+
+  // The other tape differs in just one step, whose effects may only show later.
+  swapped = Step { ..step, a: step.b, b: step.a }
+  for other_step in Operation.all.map(operation => Step { ..step, operation }) + [swapped] {
+    (tape, own) = recorded(at, before + [other_step] + after)
+    for number in numbers {
+      if panic_of(() => tape.slopes(number, own[..2])) == foreign_variable { continue }
+      expect are_same(tape.slopes(number, own[..2]), source.slopes(number, numbers[..2]))
+    }
+  }
+}
+
+test "a copy of a tape accepts all that was recorded before it was made" (
+  at: (Small, Small),
+  steps: Steps,
+) {
+  (tape, numbers) = recorded(at, steps)
+  var other = copy tape
+  for number in numbers {
+    same = other.offset(number, 0.0)
+    expect other.slopes(same, [same]) == [1.0]
+    expect are_same(other.slopes(number, numbers), tape.slopes(number, numbers))
+  }
 }
