@@ -109,7 +109,7 @@ bench/, in evaluations, over several runs on one machine.
   partials.stet. But `sum` is one for each term, and `min` and `max` return an operand as it is, unless
   either is NaN.
 - *Cost.* A gradient runs your function once, and sweeps once, with one step for each link on the tape. A
-  reverse Jacobian sweeps once for each output. Recording a primitive adds at most one value to the tape,
+  reverse Jacobian sweeps once for each output. Recording a primitive adds at most one entry to the tape,
   and one link for each of its operands.
 - No index or integer in the package goes out of range.
 
@@ -135,8 +135,10 @@ bench/, in evaluations, over several runs on one machine.
 - A call refuses a result that depends on a number from a call that it's inside, from one that was inside
   it, from another column of the same `forward_jacobian`, or from a Tape or a Dual that you made. It also
   refuses one from a call at another point, which it knows by a 56-bit hash. A constant can be used anywhere.
-- Two tapes that you made, or two calls in a row at the same point, are only partly told apart. A tape
-  refuses the other's number unless its own at that position has the same value. A Dual isn't noticed.
+- A tape refuses another's number, by a 64-bit hash of how it was made. The exception is a twin of its own:
+  one at the same position, made by the same steps from equal inputs. It takes that for its own.
+- Likewise, a Dual from an earlier call at the same point counts as this call's. Nothing tells apart the
+  Duals that you make yourself, so they all move together.
 - A call refuses to start if it's inside more than 100 others.
 - A tape refuses to give a slope with respect to a constant.
 - `forward_jacobian` refuses a function whose number of outputs changes between calls.

@@ -4,7 +4,20 @@
 part of autodiff
 
 // A number on a tape. A constant has no position, since it isn't recorded.
-pub type Variable { primal: F64, position: Size?, mark: Mark = unmarked }
+pub type Variable { primal: F64, position: Size?, history: History = 0 }
+
+// A hash of how a number was made: its value, and each operand's partial and history, back to the
+// inputs and their tape's mark. Two numbers that have the same history have the same slopes.
+type History = u64
+
+fn history_of(value: F64) -> History { extended(0, value.bits(), splitmix.increment) }
+
+// b has to be a hash already, or a change in it could cancel one in a. This runs for each link, so
+// it has one multiplication, where `splitmix.mix` has two.
+fn extended(history: History, a: u64, b: u64) -> History {
+  sum = (history ^ a) +% b
+  (sum *% splitmix.increment) ^ sum.mul_high(splitmix.increment)
+}
 
 pub Variable is Scalar {
   fn value(self) -> F64 { @primal }
@@ -13,10 +26,10 @@ pub Variable is Scalar {
 // The partial derivative of the number at position `target` with respect to one of its operands.
 type Link { target: Size, operand: Size, partial: F64 }
 
-// The mode whose numbers are Variables. The links are in the order of their targets. The values and
-// the mark are kept only to recognize a Variable that belongs to another tape.
-pub type Tape { values: List<F64>, links: List<Link>, mark: Mark }
-  claim every link in @links { link.operand < link.target < @values.size }
+// The mode whose numbers are Variables. The links are in the order of their targets. The histories
+// and the mark are kept only to recognize a Variable that belongs to another tape.
+pub type Tape { histories: List<History>, links: List<Link>, mark: Mark }
+  claim every link in @links { link.operand < link.target < @histories.size }
 
 // The graph that's been recorded, and a number's place in it, in the chain rule's terms.
 internal spec fn Tape.edges(self) -> [Edge] { as_edges(@links) }
@@ -38,15 +51,17 @@ internal spec fn slope_by_hand(edges: [Edge], input: Int, output: Variable) -> F
 
 pub fn Tape.new() -> Tape { Tape.marked(unmarked) }
 
-fn Tape.marked(mark: Mark) -> Tape { Tape { values: [], links: [], mark } }
+fn Tape.marked(mark: Mark) -> Tape { Tape { histories: [], links: [], mark } }
 
 // The number of inputs and operations that have been recorded.
-pub fn Tape.size(self) -> Size { @values.size }
+pub fn Tape.size(self) -> Size { @histories.size }
 
 // Records a number to differentiate with respect to.
 pub fn Tape.input(edit self, value: F64) -> Variable {
-  @values.push(value)
-  Variable { primal: value, position: @values.size - 1, mark: @mark }
+  position = @histories.size
+  history = extended(history_of(value), u64(position), splitmix.mix(@mark))
+  @histories.push(history)
+  Variable { primal: value, position, history }
 }
 
 pub fn Tape.inputs(edit self, values: [F64]) -> List<Variable> {
@@ -65,7 +80,8 @@ pub Tape is Mode {
   // Inlining this takes a third off a gradient's time.
   inline fn primitive(edit self, value: F64, partials: [(Variable, F64)]) -> Variable {
     // An operation takes memory for its own operands, however long the tape is.
-    claim @values.size <= old @values.size + 1 and @links.size <= old @links.size + partials.size
+    claim @histories.size <= old @histories.size + 1
+      and @links.size <= old @links.size + partials.size
 
     // It records every operand that isn't a constant, and changes nothing that's already there.
     spec added = chain_rule.edges_to(old @size(), value, as_nodes(partials))
@@ -73,16 +89,18 @@ pub Tape is Mode {
     claim result.node() == if added.is_empty() { none } else { old @size() }
     claim @size() == old @size() + if added.is_empty() { 0 } else { 1 }
 
-    target = @values.size
+    target = @histories.size
     links_before = @links.size
+    var history = history_of(value)
     for (variable, partial) in partials {
-      operand = variable.position_in(@values, @mark) else continue
+      operand = variable.position_in(@histories) else continue
       @links.push(Link { target, operand, partial: partial_within_domain(value, partial) })
+      history = extended(history, partial.bits(), variable.history)
     }
 
     if @links.size == links_before { return @constant(value) }
-    @values.push(value)
-    Variable { primal: value, position: target, mark: @mark }
+    @histories.push(history)
+    Variable { primal: value, position: target, history }
   }
 }
 
@@ -98,7 +116,7 @@ pub fn Tape.slopes(self, output: Variable, inputs: [Variable]) -> List<F64> {
 
   adjoints = @sweep(output)
   inputs.map(input => {
-    position = input.position_in(@values, @mark)
+    position = input.position_in(@histories)
       else panic("a slope is with respect to an input, not a constant")
     finite_or_nan(adjoints[position] else 0.0)
   })
@@ -109,11 +127,11 @@ pub fn Tape.slopes(self, output: Variable, inputs: [Variable]) -> List<F64> {
 // NaN.
 fn Tape.sweep(self, output: Variable) -> List<F64?> {
   claim pass_back.calls.size == @links.size
-  claim result.size == @values.size
+  claim result.size == @histories.size
   claim every node, adjoint in result { identical(adjoint, slope_by_hand(@edges(), node, output)) }
 
-  var adjoints = List<F64?>.filled(@values.size, none)
-  if output.position_in(@values, @mark) is some(position) { adjoints[position] = 1.0 }
+  var adjoints = List<F64?>.filled(@histories.size, none)
+  if output.position_in(@histories) is some(position) { adjoints[position] = 1.0 }
 
   for done, link in reverse @links {
     invariant every node, adjoint in adjoints {
@@ -134,12 +152,12 @@ fn pass_back(edit adjoints: [F64?], link: Link) {
   adjoints[link.operand] = (adjoints[link.operand] else 0.0) + link.partial * adjoint
 }
 
-// Returns where a variable is among a tape's values, or none for a constant.
-fn Variable.position_in(self, values: [F64], mark: Mark) -> Size? {
-  claim if result is some(position) { position < values.size }
+// Returns where a variable is among a tape's numbers, or none for a constant.
+fn Variable.position_in(self, histories: [History]) -> Size? {
+  claim if result is some(position) { position < histories.size }
 
   position = try @position
-  if @mark != mark or position >= values.size or values[position].bits() != @primal.bits() {
+  if position >= histories.size or histories[position] != @history {
     panic("this Variable was recorded on another tape")
   }
 

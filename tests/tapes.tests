@@ -1,4 +1,4 @@
-// A number that's given to a tape that didn't record it, where a mark can't tell the tapes apart.
+// A number that a tape did not record, and that looks like one of its own.
 
 import autodiff { Mode, Tape, Variable, gradient }
 import ./helpers { are_same, foreign_variable, panic_of }
@@ -79,5 +79,19 @@ test "a copy of a tape accepts all that was recorded before it was made" (
     same = other.offset(number, 0.0)
     expect other.slopes(same, [same]) == [1.0]
     expect are_same(other.slopes(number, numbers), tape.slopes(number, numbers))
+  }
+}
+
+fn inner_slope(at: [F64], captured: Variable) -> F64 {
+  gradient((edit m, xs) => m.add(m.square(xs[0]), captured), at).slopes[0]
+}
+
+// The two squares have the same value, partial and position, and only their inputs differ.
+test "an inner gradient refuses an outer look-alike, whichever input it was made from" {
+  at = List.filled(256, F64(each(0..8)))
+  for input in 0..at.size {
+    expect foreign_variable == panic_of(() => {
+      gradient((edit m, xs) => m.scale(xs[0], inner_slope(at, m.square(xs[input]))), at)
+    })
   }
 }
