@@ -68,6 +68,13 @@ test "a call refuses a number that a user made" {
     == panic_of(() => reverse_slope(call, (edit m, x) => misused(edit m, misuse, variable, x)))
 }
 
+// The slope of max(3, y) at y = 1 is 0, and the 3 here has a rate of 1 in the outer call.
+test "a slope that's taken with a user's Dual refuses an outer call's number" {
+  expect foreign_dual == panic_of(() => {
+    derivative((edit m, x) => m.scale(x, m.max(x, Dual(1.0, rate: 1.0)).slope()), 3.0)
+  })
+}
+
 test "an inner call can use an outer number's value, and its constants" {
   (outer, inner) = (each(Call.all), each(Call.all))
   forward = forward_slope(outer, (edit m, x) => {
