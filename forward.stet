@@ -28,6 +28,9 @@ internal spec fn Dual.raw_rate(self) -> F64? {
   if @is_moving { @rate } else { none }
 }
 
+// A constant belongs to every run.
+spec fn Dual.belongs_to(self, run: Mark?) -> Bool { @mark is none or @mark == run }
+
 // The chain rule for one operation: each operand that moves adds its rate times its partial.
 internal spec fn chained_rate(value: F64, partials: [(Dual, F64)]) -> F64? {
   (operand, partial) = partials.last() else return none
@@ -38,6 +41,7 @@ internal spec fn chained_rate(value: F64, partials: [(Dual, F64)]) -> F64? {
 // The derivative of this number, in the direction that the inputs move.
 pub fn Dual.slope(self) -> F64 {
   claim identical(result, chain_rule.reported(@raw_rate()))
+  claim @belongs_to(unmarked)
 
   finite_or_nan(@rate)
 }
@@ -45,6 +49,7 @@ pub fn Dual.slope(self) -> F64 {
 // The slope of an output of the run that has this mark.
 fn Dual.slope_in(self, mark: Mark) -> F64 {
   claim identical(result, chain_rule.reported(@raw_rate()))
+  claim @belongs_to(mark)
 
   if @mark is some(own) and own != mark { refuse_foreign_dual() }
   @slope()
@@ -67,6 +72,9 @@ pub Forward is Mode {
 
   fn primitive(edit self, value: F64, partials: [(Dual, F64)]) -> Dual {
     claim identical(result.raw_rate(), chained_rate(value, partials))
+
+    // No operation can lose a mark, so a check of the output covers all that it was made from.
+    claim every (operand, _) in partials { operand.belongs_to(result.mark) }
 
     var total = Dual { primal: value }
     for done, (operand, partial) in partials {
