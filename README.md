@@ -111,6 +111,8 @@ bench/, in evaluations, over several runs on one machine.
 - *Cost.* A gradient runs your function once, and sweeps once, with one step for each link on the tape. A
   reverse Jacobian sweeps once for each output. Recording a primitive adds at most one entry to the tape,
   and one link for each of its operands.
+- *Foreign Duals.* An operation passes on the mark that says which run each operand came from, and a slope is
+  only read from a Dual with the right mark (forward.stet). That two runs' marks differ is only tested.
 - No index or integer in the package goes out of range.
 
 **Where the proofs stop**
@@ -135,6 +137,7 @@ bench/, in evaluations, over several runs on one machine.
 - A call refuses a result that depends on a number from a call that it's inside, from one that was inside
   it, from another column of the same `forward_jacobian`, or from a Tape or a Dual that you made. It also
   refuses one from a call at another point, which it knows by a 56-bit hash. A constant can be used anywhere.
+- `Dual.slope()` is for Duals that you made, and refuses a number that depends on a call's input.
 - A tape refuses another's number, by a 64-bit hash of how it was made. The exception is a twin of its own:
   one at the same position, made by the same steps from equal inputs. It takes that for its own.
 - Likewise, a Dual from an earlier call at the same point counts as this call's. Nothing tells apart the

@@ -38,12 +38,13 @@ internal spec fn chained_rate(value: F64, partials: [(Dual, F64)]) -> F64? {
   chain_rule.with_term(earlier, chain_rule.partial_at(value, partial), operand.raw_rate())
 }
 
-// The derivative of this number, in the direction that the inputs move.
+// The derivative of this number, in the direction that your own Duals move. It panics on a number
+// from `derivative` or `forward_jacobian`, whose slope is with respect to that call's input.
 pub fn Dual.slope(self) -> F64 {
   claim identical(result, chain_rule.reported(@raw_rate()))
   claim @belongs_to(unmarked)
 
-  finite_or_nan(@rate)
+  @slope_in(unmarked)
 }
 
 // The slope of an output of the run that has this mark.
@@ -52,7 +53,7 @@ fn Dual.slope_in(self, mark: Mark) -> F64 {
   claim @belongs_to(mark)
 
   if @mark is some(own) and own != mark { refuse_foreign_dual() }
-  @slope()
+  finite_or_nan(@rate)
 }
 
 // Its rate is with respect to something else, so using it would give a plausible wrong slope.
