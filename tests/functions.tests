@@ -94,6 +94,11 @@ test "hypot keeps its slopes when the distance overflows" {
   expect is_close(found.slopes[0], 0.6) and is_close(found.slopes[1], 0.8)
 }
 
+test "hypot keeps its slopes when the distance is too small to have all its digits" {
+  found = differentiate(:hypot, 5e-324, 5e-324)
+  expect found.slopes.all(slope => is_close(slope, F64(0.5).sqrt()))
+}
+
 test "a whole power has a slope at 0, and at a negative base" {
   (x, exponent, slope) = each(
     (0.0, 0, 0.0),
