@@ -70,13 +70,20 @@ pub fn Mode.pow(edit self, base: Self.Number, exponent: Self.Number) -> Self.Num
   power = x.pow(y)
 
   // y - 1 is rounded, so dividing is more accurate, unless the power has overflowed or underflowed.
-  is_normal = power.is_finite() and power.abs() >= F64.smallest_normal()
-  by_base = if y == 0.0 { 0.0 } else if is_normal { y * (power / x) } else { y * x.pow(y - 1.0) }
+  by_base = if y == 0.0 {
+    0.0
+  } else if is_normal(power) {
+    y * (power / x)
+  } else {
+    y * x.pow(y - 1.0)
+  }
 
   // 0 to any positive power is 0, where the formula would give 0 times infinity.
   by_exponent = if x == 0.0 and y > 0.0 { 0.0 } else { power * x.ln() }
   @primitive(power, [(base, by_base), (exponent, by_exponent)])
 }
+
+fn is_normal(x: F64) -> Bool { x.is_finite() and x.abs() >= F64.smallest_normal() }
 
 pub fn Mode.exp(edit self, x: Self.Number) -> Self.Number {
   power = x.value().exp()
@@ -129,9 +136,11 @@ pub fn Mode.atan(edit self, x: Self.Number) -> Self.Number {
 
 // The angle of the point (x, y), from -pi to pi.
 pub fn Mode.atan2(edit self, y: Self.Number, x: Self.Number) -> Self.Number {
+  (factor, radius) = normalized(x.value(), y.value(), x.value().hypot(y.value()))
+
   // Dividing twice avoids the radius's square, which could overflow or underflow.
-  radius = x.value().hypot(y.value())
-  (by_y, by_x) = (x.value() / radius / radius, -y.value() / radius / radius)
+  by_y = x.value() * factor / radius / radius * factor
+  by_x = -y.value() * factor / radius / radius * factor
   @primitive(y.value().atan2(x.value()), [(y, by_y), (x, by_x)])
 }
 
@@ -159,17 +168,23 @@ pub fn Mode.abs(edit self, x: Self.Number) -> Self.Number {
 // The distance of the point (x, y) from the origin. As with abs, its slopes at the origin are 0.
 pub fn Mode.hypot(edit self, x: Self.Number, y: Self.Number) -> Self.Number {
   radius = x.value().hypot(y.value())
-  (by_x, by_y) = direction(x.value(), y.value(), radius)
+  (factor, scaled) = normalized(x.value(), y.value(), radius)
+  (by_x, by_y) = if radius == 0.0 {
+    (0.0, 0.0)
+  } else {
+    (x.value() * factor / scaled, y.value() * factor / scaled)
+  }
+
   @primitive(radius, [(x, by_x), (y, by_y)])
 }
 
-fn direction(x: F64, y: F64, radius: F64) -> (F64, F64) {
-  if radius == 0.0 { return (0.0, 0.0) }
-  if radius.is_finite() { return (x / radius, y / radius) }
-
-  // Dividing by a radius that has overflowed would give 0.
-  half_radius = (x / 2.0).hypot(y / 2.0)
-  (x / 2.0 / half_radius, y / 2.0 / half_radius)
+// A radius that has overflowed, or is too small to have all its digits, is no good to divide by.
+// This returns a power of 2 to scale the point by, which is usually 1, and the scaled point's
+// radius.
+fn normalized(x: F64, y: F64, radius: F64) -> (F64, F64) {
+  if is_normal(radius) { return (1.0, radius) }
+  factor = if radius < 1.0 { 1.0 / F64.epsilon() } else { 0.5 }
+  (factor, (x * factor).hypot(y * factor))
 }
 
 // Returns the smaller operand, with its derivatives. A tie goes to a, and a NaN gives NaN.

@@ -28,7 +28,6 @@ spec fn paired(a: Named, b: Named, partials: (F64, F64?)) -> [(Int, F64)] {
 
 // With respect to a, and to b if the function has a second operand.
 spec fn partials_of(operation: Operation, a: F64, b: F64) -> (F64, F64?) {
-  radius = b.hypot(a)
   match operation {
     :add => (1.0, 1.0)
     :sub => (1.0, -1.0)
@@ -51,7 +50,7 @@ spec fn partials_of(operation: Operation, a: F64, b: F64) -> (F64, F64?) {
     :asin => (1.0 / ((1.0 - a) * (1.0 + a)).sqrt(), none)
     :acos => (-(1.0 / ((1.0 - a) * (1.0 + a)).sqrt()), none)
     :atan => (1.0 / (1.0 + a * a), none)
-    :atan2 => (b / radius / radius, -a / radius / radius)
+    :atan2 => (turn_rate(b, b, a), turn_rate(-a, b, a))
     :hypot => (cosine(a, a, b), cosine(b, a, b))
     :sinh => (a.cosh(), none)
     :cosh => (a.sinh(), none)
@@ -80,7 +79,22 @@ spec fn by_base(x: F64, y: F64) -> F64 {
 // One side of a right triangle, over its hypotenuse.
 spec fn cosine(side: F64, x: F64, y: F64) -> F64 {
   if x.hypot(y) == 0.0 { return 0.0 }
-  if x.hypot(y).is_finite() { side / x.hypot(y) } else { side / 2.0 / (x / 2.0).hypot(y / 2.0) }
+  (factor, radius) = scaled_triangle(x, y)
+  side * factor / radius
+}
+
+// One side, over the square of the hypotenuse.
+spec fn turn_rate(side: F64, x: F64, y: F64) -> F64 {
+  (factor, radius) = scaled_triangle(x, y)
+  side * factor / radius / radius * factor
+}
+
+// A factor that makes the hypotenuse a normal float, and that hypotenuse.
+spec fn scaled_triangle(x: F64, y: F64) -> (F64, F64) {
+  radius = x.hypot(y)
+  if radius.is_finite() and radius.abs() >= F64.smallest_normal() { return (1.0, radius) }
+  factor = if radius < 1.0 { 1.0 / F64.epsilon() } else { 0.5 }
+  (factor, (x * factor).hypot(y * factor))
 }
 
 // These return one operand as it is, and the first in a tie. A NaN spoils the slopes of both.

@@ -99,6 +99,11 @@ test "hypot keeps its slopes when the distance is too small to have all its digi
   expect found.slopes.all(slope => is_close(slope, F64(0.5).sqrt()))
 }
 
+test "atan2 keeps its slope at such a distance too" {
+  found = differentiate(:atan2, F64(-4).ldexp(-1028), F64(1).ldexp(-1028))
+  expect is_close(found.slopes[0].ldexp(-1028), 1.0 / 17.0)
+}
+
 test "a whole power has a slope at 0, and at a negative base" {
   (x, exponent, slope) = each(
     (0.0, 0, 0.0),
