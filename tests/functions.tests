@@ -88,6 +88,17 @@ test "a power's slope survives when the power itself underflows or overflows" {
   expect derivative((edit m, x) => m.powi(x, 2), 1e-200).slope == 2e-200
 }
 
+test "a small power of a tiny base has a slope" {
+  expect is_close(
+    differentiate(:pow, 2.3e-308, -0.0037148571793083891).slopes[0],
+    -2.2441223423713744e306,
+  )
+}
+
+test "a huge even power falls where its base is negative" {
+  expect differentiate(:pow, F64.epsilon() - 1.0, 3.2e18).slopes[0] < 0.0
+}
+
 test "hypot keeps its slopes when the distance overflows" {
   found = differentiate(:hypot, 1.2e308, 1.6e308)
   expect found.value == F64.infinity()
