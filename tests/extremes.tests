@@ -44,3 +44,35 @@ test "a slope keeps to its scaling law at every magnitude" (a: Whole, b: Whole) 
     }
   }
 }
+
+// Works out y xʸ⁻¹ by its logarithm, which can't overflow.
+fn expect_power_rule(x: F64, y: F64) {
+  size = (y.abs().ln() + (y - 1.0) * x.abs().ln()).exp()
+  sign = if x < 0.0 and y.floor_mod(2.0) == 0.0 { -y.sign() } else { y.sign() }
+  found = differentiate(:pow, x, y).slopes[0]
+
+  // A power that's subnormal is rounded to a multiple of the least float, and y multiplies that
+  // error.
+  expect is_slope(found, sign * size, 1e-12) or found.is_near(sign * size, 2.0 * y.abs() * 5e-324)
+}
+
+test "pow has its slope for a base and an exponent of any magnitude" (a: Whole, b: Whole) {
+  if a == 0 or b == 0 { return }
+  for i in -1074..1020 by 13 {
+    for j in -70..70 by 3 {
+      expect_power_rule(F64(a.abs()).ldexp(i), F64(b).ldexp(j) / 17.0)
+    }
+  }
+}
+
+// Only a base near 1 or -1 has a huge power that's in range.
+test "pow has its slope for a huge exponent" (steps: Whole) {
+  if steps == 0 { return }
+  for i in -52..-4 {
+    base = 1.0 + F64(steps).ldexp(i)
+    for logarithm in -755..755 by 10 {
+      exponent = (F64(logarithm) / base.ln()).round()
+      for x in [base, -base] { expect_power_rule(x, exponent) }
+    }
+  }
+}
