@@ -69,18 +69,21 @@ pub fn Mode.pow(edit self, base: Self.Number, exponent: Self.Number) -> Self.Num
   (x, y) = (base.value(), exponent.value())
   power = x.pow(y)
 
-  // y - 1 is rounded, so dividing is more accurate, unless the power has overflowed or underflowed.
-  by_base = if y == 0.0 {
-    0.0
-  } else if is_normal(power) {
-    y * (power / x)
-  } else {
-    y * x.pow(y - 1.0)
-  }
-
   // 0 to any positive power is 0, where the formula would give 0 times infinity.
   by_exponent = if x == 0.0 and y > 0.0 { 0.0 } else { power * x.ln() }
-  @primitive(power, [(base, by_base), (exponent, by_exponent)])
+  @primitive(power, [(base, power_slope(x, y, power)), (exponent, by_exponent)])
+}
+
+// y xʸ⁻¹, where `power` is xʸ.
+fn power_slope(x: F64, y: F64, power: F64) -> F64 {
+  if y == 0.0 { return 0.0 }
+
+  // y - 1 is rounded, which costs digits, and the sign if it's rounded to an even number. So it's
+  // better to divide, unless the power is out of range and x could have brought it back.
+  if not is_normal(power) and not (0.5 < x.abs() < 2.0) { return y * x.pow(y - 1.0) }
+
+  one_power_less = power / x
+  if one_power_less.is_finite() { y * one_power_less } else { y * power / x }
 }
 
 fn is_normal(x: F64) -> Bool { x.is_finite() and x.abs() >= F64.smallest_normal() }

@@ -69,8 +69,8 @@ spec fn power_rule(x: F64, n: Int) -> F64 {
 spec fn by_base(x: F64, y: F64) -> F64 {
   if y == 0.0 { return 0.0 }
   power = x.pow(y)
-  if power.is_finite() and power.abs() >= F64.smallest_normal() {
-    y * (power / x)
+  if (power.is_finite() and power.abs() >= F64.smallest_normal()) or 0.5 < x.abs() < 2.0 {
+    if (power / x).is_finite() { y * (power / x) } else { y * power / x }
   } else {
     y * x.pow(y - 1.0)
   }
