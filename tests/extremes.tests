@@ -1,6 +1,6 @@
 // The built-in functions' slopes, from the least F64 to the greatest.
 
-import ./helpers { differentiate }
+import ./helpers { differentiate, is_close }
 import ./operations { Operation }
 
 // Multiplying the operands by 4 multiplies the slopes by 2 to this power.
@@ -75,4 +75,31 @@ test "pow has its slope for a huge exponent" (steps: Whole) {
       for x in [base, -base] { expect_power_rule(x, exponent) }
     }
   }
+}
+
+// These were worked out in quadruple precision, and then rounded.
+test "the functions that have no scaling law keep their slopes at extreme operands" {
+  (operation, x, slope) = each(
+    (Operation.exp, 700.0, 1.0142320547350045e304),
+    (:exp, -700.0, 9.85967654375977e-305),
+    (:expm1, 700.0, 1.0142320547350045e304),
+    (:expm1, 1e-200, 1.0),
+    (:log1p, 1e300, 1e-300),
+    (:log1p, -0.999999999999, 1000022122209.5028),
+    (:sin, 1e15, -0.5131937377869703),
+    (:sin, 1.5707963267948966, 6.123233995736766e-17),
+    (:cos, 1e15, -0.8582727931702359),
+    (:cos, 1e-200, -1e-200),
+    (:tan, 1e300, 3.0205167588948374),
+    (:tan, 1.5707963267948966, 2.667093788113571e32),
+    (:asin, -0.999999999999, 707114.6025256454),
+    (:acos, 0.999999999999, -707114.6025256454),
+    (:atan, -1e150, 1e-300),
+    (:sinh, -710.0, 1.1169973830808555e308),
+    (:cosh, -710.0, -1.1169973830808555e308),
+    (:cosh, 1e-200, 1e-200),
+    (:tanh, -350.0, 3.943870617503908e-304),
+  )
+
+  expect is_close(differentiate(operation, x).slopes[0], slope)
 }
