@@ -31,6 +31,16 @@ test "a gradient refuses such a number from another function at the same point" 
   })
 }
 
+test "a tape refuses a number that was made from the other of two equal operands" {
+  var tape = Tape()
+  x = tape.input(1.0)
+  (first, second) = (tape.neg(x), tape.neg(x))
+  var other = copy tape
+  square = other.square(first)
+  _ = tape.square(second)
+  expect panic_of(() => tape.slopes(square, [first])) == foreign_variable
+}
+
 // There are few values, so that two tapes' numbers often tie.
 type Small = Int where -1 <= it <= 1
 
@@ -61,10 +71,11 @@ test "a tape refuses another's number, or gives it the slopes that its own tape 
   // The other tape differs in just one step, whose effects may only show later.
   swapped = Step { ..step, a: step.b, b: step.a }
   for other_step in Operation.all.map(operation => Step { ..step, operation }) + [swapped] {
-    (tape, own) = recorded(at, before + [other_step] + after)
-    for number in numbers {
-      if panic_of(() => tape.slopes(number, own[..2])) == foreign_variable { continue }
-      expect are_same(tape.slopes(number, own[..2]), source.slopes(number, numbers[..2]))
+    (tape, _) = recorded(at, before + [other_step] + after)
+    accepted = numbers.filter(number => panic_of(() => tape.slopes(number, [])) != foreign_variable)
+    expect accepted.size >= 2 + before.size
+    for number in accepted {
+      expect are_same(tape.slopes(number, accepted), source.slopes(number, accepted))
     }
   }
 }
