@@ -6,14 +6,17 @@ part of autodiff
 // A number on a tape. A constant has no position, since it isn't recorded.
 pub type Variable { primal: F64, position: Size?, history: History = 0 }
 
-// A hash of how a number was made: its value, and each operand's partial and history, back to the
-// inputs and their tape's mark. Two numbers that have the same history have the same slopes.
+// A hash of how a number was made: its value and position, and each operand's partial and history,
+// back to the inputs and their tape's mark. Two numbers that have the same history have the same
+// slopes.
 type History = u64
 
-fn history_of(value: F64) -> History { extended(0, value.bits(), splitmix.increment) }
+fn history_of(value: F64, position: Size) -> History {
+  extended(0, value.bits(), u64(position + 1) *% splitmix.increment)
+}
 
-// b has to be a hash already, or a change in it could cancel one in a. This runs for each link, so
-// it has one multiplication, where `splitmix.mix` has two.
+// b has to be scrambled already, or a change in it could cancel one in a. This runs for each link,
+// so it has one multiplication, where `splitmix.mix` has two.
 fn extended(history: History, a: u64, b: u64) -> History {
   sum = (history ^ a) +% b
   (sum *% splitmix.increment) ^ sum.mul_high(splitmix.increment)
@@ -59,7 +62,7 @@ pub fn Tape.size(self) -> Size { @histories.size }
 // Records a number to differentiate with respect to.
 pub fn Tape.input(edit self, value: F64) -> Variable {
   position = @histories.size
-  history = extended(history_of(value), u64(position), splitmix.mix(@mark))
+  history = extended(history_of(value, position), @mark, 0)
   @histories.push(history)
   Variable { primal: value, position, history }
 }
@@ -91,7 +94,7 @@ pub Tape is Mode {
 
     target = @histories.size
     links_before = @links.size
-    var history = history_of(value)
+    var history = history_of(value, target)
     for (variable, partial) in partials {
       operand = variable.position_in(@histories) else continue
       @links.push(Link { target, operand, partial: partial_within_domain(value, partial) })
