@@ -4,9 +4,18 @@
 - **Should derivatives nest?** The spec asks for first derivatives, and has a primitive supply its
   partial derivatives as data. So those are plain numbers, and there are no second derivatives. An inner call
   refuses an outer call's number, since taking it as a constant would silently lose the outer slope.
-- **Do the modes have to agree at the ends of F64's range?** They multiply the same partial derivatives
-  in opposite orders, so a product may overflow or underflow in only one of them. We count that as
-  rounding. An overflow gives NaN, and an underflow gives 0, as in any F64 arithmetic.
+- **Do slopes have to be right, and the modes agree, when a partial leaves F64's range?** We count that as
+  rounding. So `log1p(exp(100x))` at 7.06 has the slope 100 in reverse mode and NaN in forward mode, and an
+  underflow can give a plausible wrong slope in both (README.md). The alternative is a wider exponent for
+  rates and partials, which would slow every call, and change what a primitive supplies.
+- **Should a number's exact twin be refused?** Two hand-made tapes that each record `input(1.0)` take each
+  other's for their own. So do two calls in a row at one point, and all hand-made Duals move together.
+  Telling them apart needs an id from the caller, or a port, which constants and parallel loops can't use.
+- **Should `forward_jacobian` refuse a function whose values change between runs?** It accepts one, and gives
+  the first run's values, with a column from each run. Comparing the values would catch a function that
+  draws random numbers, but would also refuse a solver that starts from its last answer.
+- **May a closure read the slope of its own call's number?** `Dual.slope()` refuses, because it can't tell that
+  from an outer number that has strayed among hand-made Duals (rule 7). A second method could allow it.
 
 ## Rules that must always hold
 1. Differentiating my function never changes its value. Both modes return what plain evaluation gives.
@@ -33,3 +42,6 @@
 - `min` and `max` give NaN if either operand is NaN.
 - `atan2` has no slope at the origin. On the negative x axis, where it jumps, it has the slope that both
   sides share.
+- `sin` and `cos` are NaN beyond 2^53, as F64's are.
+- A built-in's partial that's below about 1e-290 may lose digits or be 0. If `pow` overflows, its slope with
+  respect to the exponent is NaN.

@@ -1,6 +1,6 @@
 # autodiff
 A Stet package for the derivatives, gradients and Jacobians of your own numerical functions. They're
-exact up to rounding, with no step size to choose.
+exact up to rounding, within F64's range, with no step size to choose.
 
 Add it with `stet add PATH/TO/THIS/FOLDER local/autodiff`. Then write a function once, for any `Mode`,
 and do its arithmetic through that mode:
@@ -80,6 +80,15 @@ anywhere else, write `m.constant(x.value())`. Most mistakes cause a panic, and t
 - A derivative is finite or NaN. It's NaN if it passes through a step whose value is NaN, such as
   `ln(-1)`, or whose slope isn't finite, such as `sqrt(0)`. Work that the output doesn't use has no effect.
 
+## Rounding and range
+Slopes are worked out in F64s, and the modes add and multiply in opposite orders.
+- Rounding is relative to the largest term. `(x - x) * 1e20 + x` has the slope 1 in forward mode, and 0 in
+  reverse.
+- A partial or a product of partials can leave F64's range while the values are fine, and in just one mode.
+  An overflow gives NaN. **An underflow silently loses digits.** `ln(1 / (1 + exp(-x)))` gets the slope 1.29
+  at -372 and 0 at -400, where it should be 1. Rewrite such a function, here as `-log1p(exp(-x))`, or make
+  it a primitive.
+
 ## Speed
 Plain evaluation runs as fast as the same F64 code by hand. A gradient takes about 50 to 70 bytes for each
 arithmetic operation, and 5 to 10 ns while its tape is small. A tape of hundreds of megabytes takes two or
@@ -88,15 +97,15 @@ bench/, in evaluations, over several runs on one machine.
 
 | Inputs | All cheap arithmetic | A function of `exp` and `sin` |
 |-|-|-|
-| 100 | 55 to 60 | 8 to 9 |
-| 10,000 | 65 to 75 | 10 to 11 |
-| 1,000,000 | 100 to 145 | 16 to 21 |
+| 100 | 60 to 65 | 8 to 9 |
+| 10,000 | 70 to 75 | 10 to 11 |
+| 1,000,000 | 120 to 145 | 16 to 18 |
 
 ## What's checked
 **Proved,** of the calls that return
 - *Values.* All five calls return exactly the values that F64's own arithmetic gives, for any sequence of
   built-in functions, constants, branches and a sample primitive. Any primitive has the value that you give
-  it, in every mode (proved.stet).
+  it, in every mode (proved.stet). But `min` and `max` count 0 and -0 as a tie.
 - *The chain rule.* For any sequence of constants and primitives, with any operands and partials, each slope
   from the four calls that give slopes is the chain rule's sum, worked out in F64s, to the last bit
   (proved.stet, chain_rule.stet). So is each step of a Dual that you made, and each sweep of your own Tape.
@@ -121,12 +130,13 @@ bench/, in evaluations, over several runs on one machine.
   `forward_jacobian` also needs your function to do the same thing at each call.
 - The formulas in partials.stet are the code's own, so that proof only shows that no operand is an
   exception to them.
-- Nothing bounds the rounding, or says that a slope isn't NaN. A product can overflow in just one mode.
-- The claims on cost count sweeps and their steps, and wouldn't see other work.
+- Nothing bounds the rounding or an underflow, or says that a slope isn't NaN.
+- The claims on cost count sweeps, steps and the tape's entries, and wouldn't see other work or memory.
 
 **Only tested**
 - That the built-in formulas are the right derivatives, and the rules for kinks and domains. Each function
-  is compared with slopes measured from its values, and `sum` with exact ones.
+  is compared with slopes measured from its values, and `sum` with exact ones. At extreme operands, they're
+  compared with scaling laws, logarithms or a few known answers.
 - That valid calls return, that rounding stays small, and that a slope is NaN only where it should be. Both
   modes are compared with the chain rule on random programs, which include kinks, branches and NaNs.
 - A gradient's time. test/cost.stet compares it with an evaluation's, for up to 5,000 inputs, and
@@ -144,4 +154,5 @@ bench/, in evaluations, over several runs on one machine.
   Duals that you make yourself, so they all move together.
 - A call refuses to start if it's inside more than 100 others.
 - A tape refuses to give a slope with respect to a constant.
-- `forward_jacobian` refuses a function whose number of outputs changes between calls.
+- `forward_jacobian` refuses a function whose number of outputs changes between calls. It doesn't notice
+  other changes, such as fresh random numbers.
