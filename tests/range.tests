@@ -1,0 +1,158 @@
+// If a quotient's or a power's operands and value are in range, and so are the slopes on both sides
+// of it, then the slope is right, however small or large the step's own partial is.
+
+import autodiff {
+  Dual, Forward, Mode, Scalar, Tape, derivative, evaluate, forward_jacobian, gradient,
+  reverse_jacobian,
+}
+import random
+
+fn is_in_range(x: F64) -> Bool { 1e-290 <= x.abs() <= 1e290 }
+
+// The operand that's differentiated, and the other one.
+type Step = dividend(F64) | divisor(F64) | whole_power(Int) | base(F64) | exponent(F64)
+
+fn applied<M: Mode>(edit m: M, step: Step, x: M.Number) -> M.Number {
+  match step {
+    :dividend(b) => m.div(x, m.constant(b))
+    :divisor(a) => m.div(m.constant(a), x)
+    :whole_power(n) => m.powi(x, n)
+    :base(y) => m.pow(x, m.constant(y))
+    :exponent(b) => m.pow(m.constant(b), x)
+  }
+}
+
+fn value_of(step: Step, x: F64) -> F64 {
+  evaluate((edit m, xs) => applied(edit m, step, xs[0]), [x])
+}
+
+// The slope that should be carried out of the step.
+fn slope_after(step: Step, x: F64, carried: F64) -> F64 {
+  value = value_of(step, x)
+  match step {
+    :dividend(b) => ratio([carried], b)
+    :divisor(_) => ratio([carried, -value], x)
+    :whole_power(n) => ratio([carried, F64(n), value], x)
+    :base(y) => ratio([carried, y, value], x)
+    :exponent(b) => ratio([carried, value, b.ln()], 1.0)
+  }
+}
+
+// It keeps the exponent in an Int, so nothing can overflow or underflow before the end.
+fn ratio(factors: [F64], divisor: F64) -> F64 {
+  var fraction = 1.0 / divisor.frexp().0, exponent = -divisor.frexp().1
+  for factor in factors {
+    fraction *= factor.frexp().0
+    exponent += factor.frexp().1
+  }
+
+  fraction.ldexp(exponent)
+}
+
+// Multiplies a number's slope, and leaves its value alone.
+fn steepened<M: Mode>(edit m: M, x: M.Number, factor: F64) -> M.Number {
+  m.primitive(x.value(), [(x, factor)])
+}
+
+// Returns the slope from each way to get one, with `carried` going into the step.
+fn slopes_found(step: Step, at: F64, carried: F64) -> List<F64> {
+  forward = derivative((edit m, x) => applied(edit m, step, steepened(edit m, x, carried)), at)
+  columns = forward_jacobian(
+    (edit m, xs) => [applied(edit m, step, steepened(edit m, xs[0], carried))],
+    [at],
+  )
+
+  backward =
+    gradient((edit m, xs) => steepened(edit m, applied(edit m, step, xs[0]), carried), [at])
+  rows = reverse_jacobian(
+    (edit m, xs) => [steepened(edit m, applied(edit m, step, xs[0]), carried)],
+    [at],
+  )
+
+  var duals = Forward {}, tape = Tape()
+  dual = applied(edit duals, step, Dual(at, rate: carried))
+  input = tape.input(at)
+  stepped = applied(edit tape, step, input)
+  output = steepened(edit tape, stepped, carried)
+
+  [
+    forward.slope,
+    columns.rows[0][0],
+    dual.slope(),
+    backward.slopes[0],
+    rows.rows[0][0],
+    tape.slopes(output, [input])[0],
+  ]
+}
+
+fn with_any_sign(edit rng: random.Rng, x: F64) -> F64 {
+  if rng.below(2) == 0 { x } else { -x }
+}
+
+// Some are at the ends of the range, and some so near 1 that a huge power of them is in range.
+fn number_in_range(edit rng: random.Rng) -> F64 {
+  size = match rng.below(8) {
+    0 => 1e-290
+    1 => 1e290
+    2 => 1.0 + with_any_sign(edit rng, F64.epsilon())
+    3 => 1.0 + (rng.float() - 0.5).ldexp(-rng.below(50))
+    else => F64(10).pow(580.0 * rng.float() - 290.0)
+  }
+
+  with_any_sign(edit rng, size)
+}
+
+// Returns a step of each kind with its operand. Many have a value that's in range.
+fn random_steps(edit rng: random.Rng) -> List<(Step, F64)> {
+  (x, other) = (number_in_range(edit rng), number_in_range(edit rng))
+  power = other.abs().ln() / x.abs().ln()
+  [
+    (:dividend(other), x),
+    (:divisor(other), x),
+    (:whole_power(power.to_int() else 1), x),
+    (:base(power.trunc()), x),
+    (:base(power), x.abs()),
+    (:base(other), x.abs()),
+    (:exponent(x.abs()), power),
+    (:exponent(x.abs()), other),
+  ]
+}
+
+fn expect_right_slopes(step: Step, at: F64, carried: F64) {
+  expected = slope_after(step, at, carried)
+  if not [at, value_of(step, at), carried, expected].all(is_in_range) { return }
+  for found in slopes_found(step, at, carried) {
+    expect found.is_near(expected, 32.0 * F64.epsilon() * expected.abs())
+  }
+}
+
+test "a quotient or a power never spoils a slope that's in range" (seed: u32) {
+  var rng = random.new(seed)
+  for _ in 0..100 {
+    for (step, at) in random_steps(edit rng) {
+      for carried in [1e-290, 1e290, number_in_range(edit rng), number_in_range(edit rng)] {
+        expect_right_slopes(step, at, carried)
+      }
+    }
+  }
+}
+
+// It's the exponent, and not the base, that takes these partials past the greatest F64.
+test "a huge power of a base near 1 doesn't spoil one either" {
+  base = each(1.0 + F64.epsilon(), 1.0 - F64.epsilon() / 2.0)
+  exponent = (F64(9e289).ln() / base.ln()).to_int() else panic("it's under 2^63")
+  step = each(Step.whole_power(exponent), :base(F64(exponent)))
+  expect is_in_range(value_of(step, base)) and not slope_after(step, base, 1.0).is_finite()
+  expect_right_slopes(step, base, 1e-100)
+}
+
+test "a slope is the plain product, to the last bit, where the partial is in range" (seed: u32) {
+  var rng = random.new(seed)
+  for _ in 0..100 {
+    for (step, at) in random_steps(edit rng) {
+      (partial, carried) = (slopes_found(step, at, 1.0)[0], number_in_range(edit rng))
+      if not [partial, partial * carried].all(is_in_range) { continue }
+      expect slopes_found(step, at, carried).all(found => found == partial * carried)
+    }
+  }
+}
