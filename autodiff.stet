@@ -12,6 +12,7 @@ must only panic explicitly
 
 import splitmix
 import ./chain_rule { Edge }
+import ./wide { Wide }
 
 // What every mode's numbers have in common.
 pub trait Scalar {

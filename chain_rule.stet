@@ -1,8 +1,10 @@
-// The chain rule, written out for the claims. It calls nothing of the package's, and is never
-// built.
+// The chain rule, written out for the claims. It's never built, and calls nothing of the package's
+// but wide.stet's arithmetic.
 //
 // A computation is a graph, whose nodes are its inputs and its operations. It's given as a list of
 // edges, in the order that they were made.
+
+import ./wide { Wide }
 
 // The partial derivative of the node `target` with respect to one of its operands.
 pub spec data Edge { target: Int, operand: Int, partial: F64 }
@@ -49,6 +51,22 @@ pub spec fn rounded(formula: Formula) -> F64? {
 pub spec fn with_term(sum: F64?, partial: F64, factor: F64?) -> F64? {
   if factor is some(slope) { (sum else 0.0) + partial * slope } else { sum }
 }
+
+// The same as a sweep works it out, where an extreme partial gives a slope an exponent of its own.
+pub spec fn widely_rounded(formula: Formula) -> Wide? {
+  match formula {
+    :nothing => none
+    :one => wide.one
+    :plus_product(sum, partial, factor) =>
+      with_wide_term(widely_rounded(sum), partial, widely_rounded(factor))
+  }
+}
+
+spec fn with_wide_term(sum: Wide?, partial: F64, factor: Wide?) -> Wide? {
+  if factor is some(slope) { (sum else wide.zero).plus_product(partial, slope) } else { sum }
+}
+
+pub spec fn narrowed(slope: Wide?) -> F64? { (try slope).narrowed() }
 
 // What a caller is given: 0 for no terms, and NaN for anything that isn't finite.
 pub spec fn reported(slope: F64?) -> F64 {

@@ -1,9 +1,13 @@
 // This file is only here for its proofs, and the package's users can't import it.
 //
 // proved.stet shows that forward mode gives `reported(rounded(forward(…)))` and reverse mode gives
-// `reported(rounded(backward(…)))`. These laws say what that means for a user, on any graph at all.
+// `reported(narrowed(widely_rounded(backward(…))))`. These laws say what that means for a user, on
+// any graph at all.
 
-import ./chain_rule { Edge, Formula, backward, forward, reported, rounded }
+import ./chain_rule {
+  Edge, Formula, backward, forward, narrowed, reported, rounded, widely_rounded,
+}
+import ./wide { Wide }
 
 // Whether a path leads from one node to another. A path's edges were made one after another.
 pub spec fn feeds(edges: [Edge], start: Int, end: Int) -> Bool {
@@ -24,7 +28,7 @@ pub proof fn no_path_means_zero(edges: [Edge], input: Int, output: Int) {
   require not feeds(edges, input, output)
 
   claim identical(reported(rounded(forward(edges, input, output))), 0.0)
-  claim identical(reported(rounded(backward(edges, input, output))), 0.0)
+  claim identical(reported(narrowed(widely_rounded(backward(edges, input, output)))), 0.0)
 
   forward_has_terms(edges, input, output)
   backward_has_terms(edges, input, output)
@@ -36,7 +40,10 @@ pub proof fn unused_work_changes_nothing(edges: [Edge], at: Int, input: Int, out
 
   spec rest = edges[..at] + edges[at + 1..]
   claim identical(rounded(forward(edges, input, output)), rounded(forward(rest, input, output)))
-  claim identical(rounded(backward(edges, input, output)), rounded(backward(rest, input, output)))
+  claim identical(
+    widely_rounded(backward(edges, input, output)),
+    widely_rounded(backward(rest, input, output)),
+  )
 
   forward_through(edges[..at], edges[at], edges[at + 1..], input, output)
   backward_through(edges[..at], edges[at], edges[at + 1..], input, output)
@@ -48,10 +55,28 @@ pub proof fn missing_slope_is_never_hidden(edges: [Edge], at: Int, input: Int, o
   require 0 <= at < edges.size, is_used(edges, at, input, output), not edges[at].partial.is_finite()
 
   claim reported(rounded(forward(edges, input, output))).is_nan()
-  claim reported(rounded(backward(edges, input, output))).is_nan()
+  claim reported(narrowed(widely_rounded(backward(edges, input, output)))).is_nan()
 
   forward_through(edges[..at], edges[at], edges[at + 1..], input, output)
   backward_through(edges[..at], edges[at], edges[at + 1..], input, output)
+}
+
+// Unless a partial is out of range, a sweep is plain F64 arithmetic, to the last bit.
+pub proof fn moderate_partials_stay_plain(edges: [Edge], input: Int, output: Int) {
+  require every edge in edges { is_moderate(edge.partial) }
+
+  spec formula = backward(edges, input, output)
+  claim identical(narrowed(widely_rounded(formula)), rounded(formula))
+  claim if widely_rounded(formula) is some(slope) { slope.exponent == 0 }
+
+  if edges.first() is some(first) {
+    moderate_partials_stay_plain(edges[1..], input, output)
+    moderate_partials_stay_plain(edges[1..], first.target, output)
+  }
+}
+
+spec fn is_moderate(partial: F64) -> Bool {
+  partial == 0.0 or not partial.is_finite() or 1e-290 <= partial.abs() <= 1e290
 }
 
 // The modes differ only by rounding: their two formulas are equal when they're worked out exactly.
@@ -104,6 +129,10 @@ proof fn forward_by_first_edge(
 
 spec fn is_spoiled(slope: F64?) -> Bool { slope is some(number) and not number.is_finite() }
 
+spec fn is_widely_spoiled(slope: Wide?) -> Bool {
+  slope is some(number) and number.exponent == 0 and not number.fraction.is_finite()
+}
+
 proof fn feeds_by_first_edge(first: Edge, later: [Edge], start: Int, end: Int) {
   claim feeds([first] + later, start, end)
     == (feeds(later, start, end) or (first.operand == start and feeds(later, first.target, end)))
@@ -124,7 +153,7 @@ proof fn forward_has_terms(edges: [Edge], input: Int, output: Int) {
 }
 
 proof fn backward_has_terms(edges: [Edge], input: Int, output: Int) {
-  claim (rounded(backward(edges, input, output)) is not none) == feeds(edges, input, output)
+  claim (widely_rounded(backward(edges, input, output)) is not none) == feeds(edges, input, output)
 
   if edges.first() is some(first) {
     backward_has_terms(edges[1..], input, output)
@@ -149,11 +178,11 @@ proof fn forward_through(before: [Edge], edge: Edge, after: [Edge], input: Int, 
 }
 
 proof fn backward_through(before: [Edge], edge: Edge, after: [Edge], input: Int, output: Int) {
-  spec slope = rounded(backward(before + [edge] + after, input, output))
+  spec slope = widely_rounded(backward(before + [edge] + after, input, output))
   claim if feeds(before, input, edge.operand) and feeds(after, edge.target, output) {
-    edge.partial.is_finite() or is_spoiled(slope)
+    edge.partial.is_finite() or is_widely_spoiled(slope)
   } else {
-    identical(slope, rounded(backward(before + after, input, output)))
+    identical(slope, widely_rounded(backward(before + after, input, output)))
   }
 
   backward_has_terms(after, edge.target, output)

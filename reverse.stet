@@ -48,8 +48,8 @@ spec fn as_nodes(partials: [(Variable, F64)]) -> [(Int?, F64)] {
 }
 
 // The chain rule's slope, or none if the output is a constant.
-internal spec fn slope_by_hand(edges: [Edge], input: Int, output: Variable) -> F64? {
-  chain_rule.rounded(chain_rule.backward(edges, input, try output.node()))
+internal spec fn slope_by_hand(edges: [Edge], input: Int, output: Variable) -> Wide? {
+  chain_rule.widely_rounded(chain_rule.backward(edges, input, try output.node()))
 }
 
 pub fn Tape.new() -> Tape { Tape.marked(unmarked) }
@@ -114,27 +114,30 @@ pub fn Tape.slopes(self, output: Variable, inputs: [Variable]) -> List<F64> {
   claim result.size == inputs.size
   claim every i, input in inputs {
     input.node() is some(node)
-      and identical(result[i], chain_rule.reported(slope_by_hand(@edges(), node, output)))
+      and identical(
+        result[i],
+        chain_rule.reported(chain_rule.narrowed(slope_by_hand(@edges(), node, output))),
+      )
   }
 
   adjoints = @sweep(output)
   inputs.map(input => {
     position = input.position_in(@histories)
       else panic("a slope is with respect to an input, not a constant")
-    finite_or_nan(adjoints[position] else 0.0)
+    finite_or_nan((adjoints[position] else wide.zero).narrowed())
   })
 }
 
 // Returns the output's slope with respect to each recorded number, or none if the output wasn't
 // made from it. That differs from 0, which would turn the infinite partial of unused work into a
 // NaN.
-fn Tape.sweep(self, output: Variable) -> List<F64?> {
+fn Tape.sweep(self, output: Variable) -> List<Wide?> {
   claim pass_back.calls.size == @links.size
   claim result.size == @histories.size
   claim every node, adjoint in result { identical(adjoint, slope_by_hand(@edges(), node, output)) }
 
-  var adjoints = List<F64?>.filled(@histories.size, none)
-  if output.position_in(@histories) is some(position) { adjoints[position] = 1.0 }
+  var adjoints = List<Wide?>.filled(@histories.size, none)
+  if output.position_in(@histories) is some(position) { adjoints[position] = wide.one }
 
   for done, link in reverse @links {
     invariant every node, adjoint in adjoints {
@@ -148,11 +151,12 @@ fn Tape.sweep(self, output: Variable) -> List<F64?> {
 }
 
 // One step of a sweep. It's a function so that a claim can count the steps.
-fn pass_back(edit adjoints: [F64?], link: Link) {
+fn pass_back(edit adjoints: [Wide?], link: Link) {
   require link.operand < link.target < adjoints.size
 
   adjoint = adjoints[link.target] else return
-  adjoints[link.operand] = (adjoints[link.operand] else 0.0) + link.partial * adjoint
+  adjoints[link.operand] =
+    (adjoints[link.operand] else wide.zero).plus_product(link.partial, adjoint)
 }
 
 // Returns where a variable is among a tape's numbers, or none for a constant.

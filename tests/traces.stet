@@ -4,7 +4,7 @@
 // result of each call.
 
 import ../autodiff { Dual, Forward, Mode, Tape, Variable, chained_rate }
-import ../chain_rule { Edge, backward, edges_to, forward, rounded }
+import ../chain_rule { Edge, backward, edges_to, forward, narrowed, rounded, widely_rounded }
 
 // Each Size is the position of an earlier number.
 pub type Call = constant(F64) | primitive(F64, List<(Size, F64)>)
@@ -60,7 +60,7 @@ spec fn slope_of(edges: [Edge], input: Int, node: Int?) -> F64? {
 pub spec fn Graph.backward_slope(self, input: Int, number: Int) -> F64? {
   require 0 <= number < @nodes.size
 
-  rounded(backward(@edges, input, try @nodes[number]))
+  narrowed(widely_rounded(backward(@edges, input, try @nodes[number])))
 }
 
 fn looked_up<N: Plain>(numbers: [N], partials: [(Size, F64)]) -> List<(N, F64)> {

@@ -1,0 +1,71 @@
+import ./autodiff { Mode, gradient }
+
+// Multiplies a number's slope by 2^1000 this many times, or divides it if that's negative.
+fn shifted<M: Mode>(edit m: M, x: M.Number, times: Int) -> M.Number {
+  var y = x
+  for _ in 0..times.abs() {
+    y = m.primitive(1.0, [(y, F64(1).ldexp(1000 * times.sign()))])
+  }
+
+  y
+}
+
+type Shift = Int where -3 <= it <= 3
+
+// A whole number times a power of 2, so that a sum of them is exact.
+type Digit = Int where -3 <= it <= 3
+type Place = Int where 0 <= it <= 40
+type Terms = List<(Digit, Place)> where 1 <= it.size <= 8
+
+test "a sweep multiplies and adds slopes that are far out of range" (terms: Terms, shift: Shift) {
+  partials = terms.map(((digit, place)) => F64(digit).ldexp(place))
+  found = gradient(
+    (edit m, xs) => {
+      x = shifted(edit m, xs[0], -shift)
+      sum = m.primitive(1.0, partials.map(partial => (x, partial)))
+      shifted(edit m, sum, shift)
+    },
+    [1.0],
+  )
+
+  expect found.slopes == [partials.sum()]
+}
+
+test "the larger of two far apart slopes is their sum, in either order" (a: Shift, b: Shift) {
+  found = gradient(
+    (edit m, xs) => {
+      x = shifted(edit m, xs[0], -max(a, b))
+      m.add(shifted(edit m, x, a), shifted(edit m, x, b))
+    },
+    [1.0],
+  )
+
+  expect found.slopes == [if a == b { 2.0 } else { 1.0 }]
+}
+
+fn slope_of_shifted(times: Int, partial: F64) -> F64 {
+  gradient((edit m, xs) => shifted(edit m, m.scale(xs[0], partial), times), [1.0]).slopes[0]
+}
+
+test "a final slope still has to fit in an F64" {
+  expect slope_of_shifted(2, 1.0).is_nan() and slope_of_shifted(-2, 1.0) == 0.0
+  expect slope_of_shifted(1, F64(1).ldexp(23)) == F64(1).ldexp(1023)
+  expect slope_of_shifted(-1, F64(1).ldexp(-74)) == 5e-324
+}
+
+test "a partial of 0 or with no finite value counts as it does in range" (shift: Shift) {
+  expect slope_of_shifted(shift, 0.0) == 0.0
+  expect slope_of_shifted(shift, F64.infinity()).is_nan()
+}
+
+test "a slope is a plain F64 again once it's in range" {
+  expect zero.plus_product(F64(1).ldexp(1000), Wide { fraction: 3.0, exponent: -1000 })
+    == Wide { fraction: 3.0 }
+}
+
+test "a slope that outgrows its exponent overflows or underflows" {
+  (greatest, least) = (i32.max_value(), i32.min_value())
+  expect zero.plus_product(1e300, Wide { fraction: 1.0, exponent: greatest }).narrowed()
+    == F64.infinity()
+  expect zero.plus_product(1e-300, Wide { fraction: 1.0, exponent: least }) == zero
+}
