@@ -4,10 +4,6 @@
 - **Should derivatives nest?** The spec asks for first derivatives, and has a primitive supply its
   partial derivatives as data. So those are plain numbers, and there are no second derivatives. An inner call
   refuses an outer call's number, since taking it as a constant would silently lose the outer slope.
-- **Do slopes have to be right, and the modes agree, when a partial leaves F64's range?** We count that as
-  rounding. So `log1p(exp(100x))` at 7.06 has the slope 100 in reverse mode and NaN in forward mode, and an
-  underflow can give a plausible wrong slope in both (README.md). The alternative is a wider exponent for
-  rates and partials, which would slow every call, and change what a primitive supplies.
 - **Should a number's exact twin be refused?** Two hand-made tapes that each record `input(1.0)` take each
   other's for their own. So do two calls in a row at one point, and all hand-made Duals move together.
   Telling them apart needs an id from the caller, or a port, which constants and parallel loops can't use.
@@ -19,9 +15,9 @@
 
 ## Rules that must always hold
 1. Differentiating my function never changes its value. Both modes return what plain evaluation gives.
-2. A derivative is what I'd get from the chain rule by hand, up to rounding, even through a primitive
-   of my own.
-3. Forward and reverse modes give me the same derivatives and the same Jacobian, up to rounding.
+2. A derivative is what I'd get from the chain rule by hand, up to rounding and within F64's range,
+   even through a primitive of my own.
+3. Forward and reverse modes give me the same derivatives and the same Jacobian, to that same extent.
 4. A reverse gradient costs me a constant multiple of one evaluation, however many inputs I have, and
    its memory is proportional to the operations recorded.
 5. Only the branch that my function takes counts. Work whose result it doesn't use can't change or
@@ -30,6 +26,8 @@
    the derivatives through that step, and never a plausible number.
 7. A number that my closure captured from an enclosing call, or kept from another point or another
    column of a Jacobian, never gives me a wrong slope. It's refused.
+8. A quotient or a power of numbers that are in range, from 1e-290 to 1e290 in size, never spoils a slope
+   that's in range, in either mode.
 
 ## Other rules
 - Zero times an infinite slope is NaN. So `sqrt(x * x)` has no slope at 0, where `abs` and `hypot` do.
@@ -43,5 +41,6 @@
 - `atan2` has no slope at the origin. On the negative x axis, where it jumps, it has the slope that both
   sides share.
 - `sin` and `cos` are NaN beyond 2^53, as F64's are.
-- A built-in's partial that's below about 1e-290 may lose digits or be 0. If `pow` overflows, its slope with
-  respect to the exponent is NaN.
+- If `pow` overflows, its slope with respect to the exponent is NaN.
+- A quotient or a power whose partial is beyond 2^1000 or 2^-1000 is two primitives, so it counts twice in
+  `Tape.size()`, and a Mode of your own gets two calls.

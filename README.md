@@ -81,13 +81,20 @@ anywhere else, write `m.constant(x.value())`. Most mistakes cause a panic, and t
   `ln(-1)`, or whose slope isn't finite, such as `sqrt(0)`. Work that the output doesn't use has no effect.
 
 ## Rounding and range
-Slopes are worked out in F64s, and the modes add and multiply in opposite orders.
+Slopes are worked out in F64s, and the modes add and multiply in opposite orders. Call a number *in range*
+if its size is from 1e-290 to 1e290.
 - Rounding is relative to the largest term. `(x - x) * 1e20 + x` has the slope 1 in forward mode, and 0 in
   reverse.
-- A partial or a product of partials can leave F64's range while the values are fine, and in just one mode.
-  An overflow gives NaN. **An underflow silently loses digits.** `ln(1 / (1 + exp(-x)))` gets the slope 1.29
-  at -372 and 0 at -400, where it should be 1. Rewrite such a function, here as `-log1p(exp(-x))`, or make
-  it a primitive.
+- `div`, `powi` and `pow` don't lose a slope just because their own partial won't fit in an F64. If a step's
+  operands and value are in range, and so are the slopes that a mode carries into it and out of it, the slope
+  is right. So `ln(1 / (1 + exp(-x)))` has the slope 1 at -600.
+- Where a partial that's out of range takes a slope out of range, reverse mode holds that slope with a wider
+  exponent until it comes back. Forward mode doesn't.
+- Beyond that, F64's range is the limit, even while the values are fine, and perhaps in just one mode. An
+  overflow gives NaN. **An underflow silently loses digits, or the whole slope.** In forward mode,
+  `log1p(exp(100x))` at 7.06 gets NaN for 100, and `1 / (1 / x)` at 1e200 gets 0 for 1. In both modes, another
+  function's partial can underflow, as `atan`'s does at 1e200. Rewrite such a function, or make it a
+  primitive, whose partials are plain F64s.
 
 ## Speed
 Plain evaluation runs as fast as the same F64 code by hand. A gradient takes about 50 to 70 bytes for each
@@ -109,6 +116,8 @@ bench/, in evaluations, over several runs on one machine.
 - *The chain rule.* For any sequence of constants and primitives, with any operands and partials, each slope
   from the four calls that give slopes is the chain rule's sum, worked out in F64s, to the last bit
   (proved.stet, chain_rule.stet). So is each step of a Dual that you made, and each sweep of your own Tape.
+  But if a partial is finite, not 0 and out of range, reverse mode works out that sum by wide.stet's
+  arithmetic, which is only tested.
 - *The modes agree.* Their two sums are equal when they're worked out exactly (laws.stet).
 - *Unused work.* Take away a partial that's on no path from an input to an output, and that slope stays the
   same to the last bit. With no path at all, the slope is exactly 0 (laws.stet).
@@ -116,7 +125,7 @@ bench/, in evaluations, over several runs on one machine.
   step whose value is NaN, or whose partial isn't finite (laws.stet).
 - *Built-in functions.* For all operands, each is one primitive whose partials are the formulas listed in
   partials.stet. But `sum` is one for each term, and `min` and `max` return an operand as it is, unless
-  either is NaN.
+  either is NaN. A quotient or a power with an extreme partial is two, with the factors that are listed there.
 - *Cost.* A gradient runs your function once, and sweeps once, with one step for each link on the tape. A
   reverse Jacobian sweeps once for each output. Recording a primitive adds at most one entry to the tape,
   and one link for each of its operands.
@@ -137,6 +146,8 @@ bench/, in evaluations, over several runs on one machine.
 - That the built-in formulas are the right derivatives, and the rules for kinks and domains. Each function
   is compared with slopes measured from its values, and `sum` with exact ones. At extreme operands, they're
   compared with scaling laws, logarithms or a few known answers.
+- That a quotient or a power never spoils a slope that's in range. Operands and slopes of every size are
+  compared with products whose exponents can't overflow.
 - That valid calls return, that rounding stays small, and that a slope is NaN only where it should be. Both
   modes are compared with the chain rule on random programs, which include kinks, branches and NaNs.
 - A gradient's time. test/cost.stet compares it with an evaluation's, for up to 5,000 inputs, and

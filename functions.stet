@@ -1,6 +1,8 @@
-// The built-in functions. Each is a primitive like one that a user would write.
+// The built-in functions. Each is made of primitives like those that a user would write.
 
 part of autodiff
+
+import hint
 
 pub fn Mode.add(edit self, a: Self.Number, b: Self.Number) -> Self.Number {
   @primitive(a.value() + b.value(), [(a, 1.0), (b, 1.0)])
@@ -14,9 +16,15 @@ pub fn Mode.mul(edit self, a: Self.Number, b: Self.Number) -> Self.Number {
   @primitive(a.value() * b.value(), [(a, b.value()), (b, a.value())])
 }
 
-pub fn Mode.div(edit self, a: Self.Number, b: Self.Number) -> Self.Number {
-  // The textbook's -a / b² would overflow or underflow long before the slope itself does.
+pub inline fn Mode.div(edit self, a: Self.Number, b: Self.Number) -> Self.Number {
   quotient = a.value() / b.value()
+  if has_extreme_slope(b.value(), -1.0, quotient) {
+    hint.cold_path()
+    by_b = @split_slope(b, -1.0, quotient)
+    return @primitive(quotient, [(a, 1.0 / b.value()), by_b])
+  }
+
+  // The textbook's -a / b² would overflow or underflow long before the slope itself does.
   @primitive(quotient, [(a, 1.0 / b.value()), (b, -quotient / b.value())])
 }
 
@@ -51,8 +59,13 @@ pub fn Mode.sqrt(edit self, x: Self.Number) -> Self.Number {
 }
 
 // Raises x, which may be negative, to a whole power.
-pub fn Mode.powi(edit self, x: Self.Number, exponent: Int) -> Self.Number {
+pub inline fn Mode.powi(edit self, x: Self.Number, exponent: Int) -> Self.Number {
   power = x.value().powi(exponent)
+  if has_extreme_slope(x.value(), F64(exponent), power) {
+    hint.cold_path()
+    by_x = @split_slope(x, F64(exponent), power)
+    return @primitive(power, [by_x])
+  }
 
   // Dividing by x would lose the slope at 0, and subtracting from the least Int would overflow.
   one_power_less = match exponent {
@@ -71,6 +84,12 @@ pub fn Mode.pow(edit self, base: Self.Number, exponent: Self.Number) -> Self.Num
 
   // 0 to any positive power is 0, where the formula would give 0 times infinity.
   by_exponent = if x == 0.0 and y > 0.0 { 0.0 } else { power * x.ln() }
+  if has_extreme_slope(x, y, power) {
+    hint.cold_path()
+    by_base = @split_slope(base, y, power)
+    return @primitive(power, [by_base, (exponent, by_exponent)])
+  }
+
   @primitive(power, [(base, power_slope(x, y, power)), (exponent, by_exponent)])
 }
 
@@ -87,6 +106,36 @@ fn power_slope(x: F64, y: F64, power: F64) -> F64 {
 }
 
 fn is_normal(x: F64) -> Bool { x.is_finite() and x.abs() >= F64.smallest_normal() }
+
+// A quotient's or a power's partial, y value / x, can be from 1e-580 to 1e580 in size while x and
+// the value are in range. One that's beyond `huge` or its reciprocal is applied as two factors.
+//
+// `div` and `powi` are inline, and mark that path as cold, so that plain evaluation drops it.
+const huge = F64(1).ldexp(1000)
+
+// The value varies as xʸ. It's false at a pole, and if the value itself has left F64's range.
+inline fn has_extreme_slope(x: F64, y: F64, value: F64) -> Bool {
+  (above, below) = ((y * value).abs(), x.abs())
+  (above > below * huge or above * huge < below)
+    and is_normal(x)
+    and is_normal(y)
+    and is_normal(value)
+}
+
+// Applies the first factor. The result stands in for x, and is paired with the second.
+inline fn Mode.split_slope(edit self, x: Self.Number, y: F64, value: F64) -> (Self.Number, F64) {
+  (first, second) = slope_factors(x.value(), y, value)
+  (@primitive(x.value(), [(x, first)]), second)
+}
+
+// Both factors shrink a slope, or both enlarge it, so the slope between them is in range if those
+// on either side are. A sweep meets the second one first, and that's extreme enough for wide.stet.
+fn slope_factors(x: F64, y: F64, value: F64) -> (F64, F64) {
+  fraction = y.frexp().0 * value.frexp().0 / x.frexp().0
+  exponent = y.frexp().1 + value.frexp().1 - x.frexp().1
+  if exponent < 0 { return (fraction.ldexp(exponent + 1000), 1.0 / huge) }
+  (fraction.ldexp(exponent - 1000), huge)
+}
 
 pub fn Mode.exp(edit self, x: Self.Number) -> Self.Number {
   power = x.value().exp()

@@ -8,17 +8,38 @@ import ./autodiff { Mode }
 import ./tests/operations { Operation, apply }
 import ./tests/spy { Named, Spy }
 
-// Each function but min and max is one primitive, and returns its result.
+// Each function but min and max is one primitive, and returns its result. A quotient or a power
+// whose partial is extreme is two.
 pub fn built_in(edit spy: Spy, operation: Operation, a: Named, b: Named) -> Named {
   require operation is not :min | :max
 
-  claim is_one_call(old spy, spy, result, paired(a, b, partials_of(operation, a.primal, b.primal)))
+  spec partials = paired(a, b, partials_of(operation, a.primal, b.primal))
+  claim match split_of(operation, a.primal, b.primal) {
+    some(split) => is_two_calls(old spy, spy, result, partials, split)
+    none => is_one_call(old spy, spy, result, partials)
+  }
 
   apply(edit spy, operation, a, b)
 }
 
 spec fn is_one_call(before: Spy, after: Spy, returned: Named, partials: [(Int, F64)]) -> Bool {
   identical(after.calls, before.calls + [partials]) and returned.id == after.calls.size
+}
+
+// The partial of the operand at this position is replaced by two factors.
+spec data Split { at: Int, first: F64, second: F64 }
+
+spec fn is_two_calls(
+  before: Spy,
+  after: Spy,
+  returned: Named,
+  partials: [(Int, F64)],
+  split: Split,
+) -> Bool {
+  (operand, _) = partials.get(split.at) else return false
+  last = partials[..split.at] + [(before.calls.size + 1, split.second)] + partials[split.at + 1..]
+  identical(after.calls, before.calls + [[(operand, split.first)], last])
+    and returned.id == after.calls.size
 }
 
 spec fn paired(a: Named, b: Named, partials: (F64, F64?)) -> [(Int, F64)] {
@@ -60,6 +81,33 @@ spec fn partials_of(operation: Operation, a: F64, b: F64) -> (F64, F64?) {
   }
 }
 
+spec fn split_of(operation: Operation, a: F64, b: F64) -> Split? {
+  match operation {
+    :div => power_split(1, b, -1.0, a / b)
+    :cube => power_split(0, a, 3.0, a.powi(3))
+    :inverse_square => power_split(0, a, -2.0, a.powi(-2))
+    :pow => power_split(0, a, b, a.pow(b))
+    else => none
+  }
+}
+
+// The factors of y value / x, if that's beyond 2^1000 or 2^-1000, and all three are normal floats.
+spec fn power_split(at: Int, x: F64, y: F64, value: F64) -> Split? {
+  (size, limit) = ((y * value).abs(), F64(1).ldexp(1000))
+  if not (size > x.abs() * limit or size * limit < x.abs()) { return none }
+  if not (is_normal(x) and is_normal(y) and is_normal(value)) { return none }
+
+  fraction = y.frexp().0 * value.frexp().0 / x.frexp().0
+  exponent = y.frexp().1 + value.frexp().1 - x.frexp().1
+  if exponent < 0 {
+    return Split { at, first: fraction.ldexp(exponent + 1000), second: 1.0 / limit }
+  }
+
+  Split { at, first: fraction.ldexp(exponent - 1000), second: limit }
+}
+
+spec fn is_normal(x: F64) -> Bool { x.is_finite() and x.abs() >= F64.smallest_normal() }
+
 // n xⁿ⁻¹
 spec fn power_rule(x: F64, n: Int) -> F64 {
   if n == 0 { 0.0 } else if n > 0 { F64(n) * x.powi(n - 1) } else { F64(n) * (x.powi(n) / x) }
@@ -69,7 +117,7 @@ spec fn power_rule(x: F64, n: Int) -> F64 {
 spec fn by_base(x: F64, y: F64) -> F64 {
   if y == 0.0 { return 0.0 }
   power = x.pow(y)
-  if (power.is_finite() and power.abs() >= F64.smallest_normal()) or 0.5 < x.abs() < 2.0 {
+  if is_normal(power) or 0.5 < x.abs() < 2.0 {
     if (power / x).is_finite() { y * (power / x) } else { y * power / x }
   } else {
     y * x.pow(y - 1.0)
@@ -92,7 +140,7 @@ spec fn turn_rate(side: F64, x: F64, y: F64) -> F64 {
 // A factor that makes the hypotenuse a normal float, and that hypotenuse.
 spec fn scaled_triangle(x: F64, y: F64) -> (F64, F64) {
   radius = x.hypot(y)
-  if radius.is_finite() and radius.abs() >= F64.smallest_normal() { return (1.0, radius) }
+  if is_normal(radius) { return (1.0, radius) }
   factor = if radius < 1.0 { 1.0 / F64.epsilon() } else { 0.5 }
   (factor, (x * factor).hypot(y * factor))
 }
@@ -125,7 +173,13 @@ pub fn scale(edit spy: Spy, x: Named, factor: F64) -> Named {
 }
 
 pub fn powi(edit spy: Spy, x: Named, exponent: Int) -> Named {
-  claim is_one_call(old spy, spy, result, [(x.id, power_rule(x.primal, exponent))])
+  spec partials = [(x.id, power_rule(x.primal, exponent))]
+  spec extreme = power_split(0, x.primal, F64(exponent), x.primal.powi(exponent))
+  claim if extreme is some(split) { is_two_calls(old spy, spy, result, partials, split) }
+  claim if extreme is none { is_one_call(old spy, spy, result, partials) } by {
+    cases exponent == 0
+    cases exponent > 0
+  }
 
   spy.powi(x, exponent)
 }

@@ -156,3 +156,25 @@ test "a slope is the plain product, to the last bit, where the partial is in ran
     }
   }
 }
+
+// The slope between the two steps needn't fit in an F64.
+test "reverse mode keeps a slope that a quotient or a power takes out of range" (seed: u32) {
+  var rng = random.new(seed)
+  for _ in 0..100 {
+    for (step, at) in random_steps(edit rng) {
+      factor = number_in_range(edit rng)
+      expected = slope_after(step, at, factor)
+      if not [at, value_of(step, at), expected].all(is_in_range) { continue }
+      found =
+        gradient((edit m, xs) => applied(edit m, step, steepened(edit m, xs[0], factor)), [at])
+      expect found.slopes[0].is_near(expected, 32.0 * F64.epsilon() * expected.abs())
+    }
+  }
+}
+
+test "an extreme quotient or power takes one more entry on a tape" {
+  var tape = Tape()
+  x = tape.input(each(1e-200, 1e200))
+  _ = applied(edit tape, each(Step.divisor(1.0), :whole_power(-1), :base(-1.0)), x)
+  expect tape.size() == 3
+}
