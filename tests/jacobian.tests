@@ -1,5 +1,5 @@
 import autodiff { Jacobian, Mode, forward_jacobian, reverse_jacobian }
-import ./helpers { panic_of }
+import ./helpers { are_same, panic_of }
 
 // Its outputs include a repeat, an input and a constant.
 fn mixed<M: Mode>(edit m: M, inputs: [M.Number]) -> List<M.Number> {
@@ -59,4 +59,42 @@ fn refuse<M: Mode>(edit _m: M, _inputs: [M.Number]) -> List<M.Number> { fail Unr
 test "a function's own failure reaches the caller of either Jacobian" {
   expect forward_jacobian(refuse, [1.0]) fails Unreachable {}
   expect reverse_jacobian(refuse, [1.0]) fails Unreachable {}
+}
+
+// (x + y) k, where k is 1 in the first run and grows by 1 in each.
+fn growing<M: Mode>(edit m: M, xs: [M.Number], edit k: F64) -> List<M.Number> {
+  k += 1.0
+  [m.scale(m.add(xs[0], xs[1]), k)]
+}
+
+const values_changed = "the function's values changed between runs"
+
+test "forward mode refuses a function that changes between runs, and reverse mode serves it" {
+  expect values_changed == panic_of(() => {
+    var k = 0.0
+    forward_jacobian((edit m, xs) => growing(edit m, xs, edit k), [2.0, 5.0])
+  })
+
+  var k = 0.0
+  expect reverse_jacobian((edit m, xs) => growing(edit m, xs, edit k), [2.0, 5.0])
+    == Jacobian { values: [7.0], rows: [[1.0, 1.0]] }
+}
+
+test "forward mode refuses a change in only its last run and its last output" {
+  expect values_changed == panic_of(() => {
+    var runs = 0
+    forward_jacobian(
+      (edit m, xs) => {
+        runs += 1
+        [xs[0], m.offset(m.add(xs[1], xs[2]), if runs == 3 { 1.0 } else { 0.0 })]
+      },
+      [1.0, 2.0, 3.0],
+    )
+  })
+}
+
+test "a value that's NaN in every run hasn't changed" {
+  found = forward_jacobian((edit m, xs) => [m.ln(xs[0]), m.mul(xs[0], xs[1])], [-1.0, 3.0])
+  expect are_same(found.values, [F64.nan(), -3.0])
+  expect are_same(found.rows[0], [F64.nan(), 0.0]) and found.rows[1] == [3.0, -1.0]
 }
