@@ -98,3 +98,47 @@ test "a value that's NaN in every run hasn't changed" {
   expect are_same(found.values, [F64.nan(), -3.0])
   expect are_same(found.rows[0], [F64.nan(), 0.0]) and found.rows[1] == [3.0, -1.0]
 }
+
+// The values in a group are the same. Some groups are as near to each other as floats can be.
+const value_groups: List<List<F64>> = [
+  [0.0, -0.0],
+  [F64.nan(), -F64.nan(), F64.from_bits(F64.nan().bits() + 1)],
+  [5e-324],
+  [1.0],
+  [1.0 + F64.epsilon()],
+  [F64.infinity()],
+  [-F64.infinity()],
+]
+
+type Few = Size where 1 <= it <= 4
+
+test "a forward Jacobian is refused just when some run gives another value" (
+  runs: Few,
+  outputs: Few,
+  odd_run: Size,
+  odd_output: Size,
+  is_constant: Bool,
+) {
+  for usual_group, usual_values in value_groups {
+    for odd_group, odd_values in value_groups {
+      for odd in odd_values {
+        var values = List.filled(runs, List.filled(outputs, usual_values[0]))
+        values[odd_run % runs][odd_output % outputs] = odd
+        message = panic_of(() => jacobian_of_runs(values, is_constant))
+        is_changed = runs > 1 and odd_group != usual_group
+        expect if is_changed { message == values_changed } else { message is none }
+      }
+    }
+  }
+}
+
+// Each run's outputs have the next list of values.
+fn jacobian_of_runs(values: [List<F64>], is_constant: Bool) -> Jacobian {
+  var runs = 0
+  forward_jacobian((edit m, xs) => {
+    runs += 1
+    values[runs - 1].map(value => {
+      if is_constant { m.constant(value) } else { m.primitive(value, [(xs[0], 1.0)]) }
+    })
+  }, List.filled(values.size, 1.0))
+}
