@@ -7,9 +7,6 @@
 - **Should a number's exact twin be refused?** Two hand-made tapes that each record `input(1.0)` take each
   other's for their own. So do two calls in a row at one point, and all hand-made Duals move together.
   Telling them apart needs an id from the caller, or a port, which constants and parallel loops can't use.
-- **Should `forward_jacobian` refuse a function whose values change between runs?** It accepts one, and gives
-  the first run's values, with a column from each run. Comparing the values would catch a function that
-  draws random numbers, but would also refuse a solver that starts from its last answer.
 - **May a closure read the slope of its own call's number?** `Dual.slope()` refuses, because it can't tell that
   from an outer number that has strayed among hand-made Duals (rule 7). A second method could allow it.
 
@@ -28,6 +25,7 @@
    column of a Jacobian, never gives me a wrong slope. It's refused.
 8. A quotient or a power of numbers that are in range, from 1e-290 to 1e290 in size, never spoils a slope
    that's in range, in either mode.
+9. A forward Jacobian is never put together from runs that gave different values.
 
 ## Other rules
 - Zero times an infinite slope is NaN. So `sqrt(x * x)` has no slope at 0, where `abs` and `hypot` do.

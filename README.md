@@ -27,6 +27,9 @@ expect autodiff.derivative((edit m, x) => m.powi(x, 3), 2.0).slope == 12.0
 | `forward_jacobian(f, at)` | list to list | `values`, `rows[output][input]` | A call for each input |
 | `reverse_jacobian(f, at)` | list to list | The same | One call, and a sweep for each output |
 
+`forward_jacobian` panics if your function's values change between its runs, as they do with a fresh random
+batch, or a solver that starts from its last answer. Use `reverse_jacobian` for those, which runs it once.
+
 If your function fails, its failure reaches you. To give it data, wrap it in a closure, as in
 `gradient((edit m, xs) => error(edit m, xs, readings), at)`. There are two programs to start from, in
 demo/curve_fit and demo/robot_arm. Build one with `stet build demo/robot_arm/main.stet -o tmp/arm`.
@@ -165,5 +168,6 @@ bench/, in evaluations, over several runs on one machine.
   Duals that you make yourself, so they all move together.
 - A call refuses to start if it's inside more than 100 others.
 - A tape refuses to give a slope with respect to a constant.
-- `forward_jacobian` refuses a function whose number of outputs changes between calls. It doesn't notice
-  other changes, such as fresh random numbers.
+- `forward_jacobian` refuses a function whose number of outputs changes between runs, or any of whose values
+  does. There's no tolerance, but any two NaNs count as the same, and so do 0 and -0. It doesn't notice a
+  change that leaves every value the same.

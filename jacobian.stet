@@ -6,7 +6,7 @@ part of autodiff
 pub data Jacobian { values: List<F64>, rows: List<List<F64>> }
 
 // Calls f once for each input, so it suits a function with few inputs. f has to compute the same
-// thing each time.
+// thing each time, and this panics if its values change.
 pub fn forward_jacobian<E>(f: fn(edit Forward, [Dual]) -> List<Dual> fails E, at: [F64]) -> Jacobian
     fails E {
   with_mark_at(at, mark => {
@@ -30,10 +30,22 @@ pub fn forward_jacobian<E>(f: fn(edit Forward, [Dual]) -> List<Dual> fails E, at
       for row, output in outputs {
         rows[row][column] = output.slope_in(mark_of_column(mark, column))
       }
+
+      // The columns would be the slopes of different functions.
+      if not has_values(outputs, values) { panic("the function's values changed between runs") }
     }
 
     Jacobian { values, rows }
   })
+}
+
+// Any two NaNs count as the same, and so do 0 and -0.
+fn has_values(outputs: [Dual], values: [F64]) -> Bool {
+  require outputs.size == values.size
+
+  every i, output in outputs {
+    output.value() == values[i] or (output.value().is_nan() and values[i].is_nan())
+  }
 }
 
 spec fn is_column(rows: [List<F64>], column: Int, outputs: [Dual]) -> Bool {
