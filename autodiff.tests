@@ -1,4 +1,4 @@
-import ./tests/helpers { panic_of }
+import ./tests/helpers { foreign_variable, panic_of }
 import ./tests/operations { Operation, apply }
 
 // (x² + 3) / y - 2xy
@@ -131,4 +131,43 @@ test "a tape has no slope with respect to a constant" {
   product = tape.mul(two, tape.input(3.0))
   refusal = "a slope is with respect to an input, not a constant"
   expect panic_of(() => tape.slopes(product, [two])) == refusal
+}
+
+test "an inner gradient refuses the outer input, at the same point" {
+  expect foreign_variable
+    == panic_of(
+      () => gradient(
+        (edit m, xs) => m.constant(gradient((edit n, ys) => n.add(ys[0], xs[0]), [1.0]).value),
+        [1.0],
+      )
+    )
+}
+
+// Returns a number that's made from x, and has the history that `offset(twin, 0.0)` will have.
+fn colliding(edit tape: Tape, x: Variable, twin: Variable) -> Variable {
+  start = history_of(twin.value(), tape.size())
+  bits = ((start ^ F64(1).bits()) +% twin.history -% x.history) ^ start
+  tape.primitive(twin.value(), [(x, F64.from_bits(bits))])
+}
+
+test "an inner gradient refuses an outer number whose hash is the same as its own number's" {
+  expect foreign_variable
+    == panic_of(
+      () => gradient(
+        (edit m, xs) => {
+          inner = gradient(
+            (edit n, ys) => {
+              outer = colliding(edit m, xs[0], ys[0])
+              own = n.offset(ys[0], 0.0)
+              expect outer.history == own.history and outer.position == own.position
+              n.add(own, outer)
+            },
+            [1.0],
+          )
+
+          m.constant(inner.slopes[0])
+        },
+        [1.0],
+      )
+    )
 }
