@@ -1,4 +1,4 @@
-import ./tests/helpers { foreign_variable, panic_of }
+import ./tests/helpers { Misuse, foreign_variable, misused, panic_of }
 import ./tests/operations { Operation, apply }
 
 // (x² + 3) / y - 2xy
@@ -170,4 +170,58 @@ test "an inner gradient refuses an outer number whose hash is the same as its ow
         [1.0],
       )
     )
+}
+
+// Calls f inside this many further gradients.
+fn nested(calls: Size, f: fn() -> F64) -> F64 {
+  if calls == 0 { return f() }
+  gradient((edit m, _) => m.constant(nested(calls - 1, f)), [1.0]).value
+}
+
+// The outer number is given the same hash as the inner one, which has its value and position.
+fn misused_with_same_hash(
+  edit tape: Tape,
+  misuse: Misuse,
+  outer: Variable,
+  own: Variable,
+) -> Variable {
+  misused(edit tape, misuse, Variable { ..outer, history: own.history }, own)
+}
+
+type Inner = gradient | jacobian | own_tape
+
+fn inner_slope(inner: Inner, misuse: Misuse, outer: Variable) -> F64 {
+  match inner {
+    :gradient => gradient((edit m, xs) => misused_with_same_hash(edit m, misuse, outer, xs[0]), [
+      1.0,
+    ]).slopes[0]
+    :jacobian => reverse_jacobian(
+      (edit m, xs) => [misused_with_same_hash(edit m, misuse, outer, xs[0])],
+      [1.0],
+    ).rows[0][0]
+    :own_tape => {
+      var tape = Tape()
+      own = tape.input(1.0)
+      output = misused_with_same_hash(edit tape, misuse, outer, own)
+      tape.slopes(output, [own])[0]
+    }
+  }
+}
+
+type Depth = Size where it < 100
+
+test "no hash gets an enclosing call's number onto a tape, at any two depths" (
+  a: Depth,
+  b: Depth,
+  inner: Inner,
+  misuse: Misuse,
+) {
+  expect foreign_variable == panic_of(() => nested(min(a, b), () => {
+    gradient(
+      (edit m, xs) => m.constant(
+        nested(max(a, b) - min(a, b), () => inner_slope(inner, misuse, xs[0]))
+      ),
+      [1.0],
+    ).value
+  }))
 }
