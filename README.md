@@ -132,8 +132,9 @@ bench/, in evaluations, over several runs on one machine.
 - *Cost.* A gradient runs your function once, and sweeps once, with one step for each link on the tape. A
   reverse Jacobian sweeps once for each output. Recording a primitive adds at most one entry to the tape,
   and one link for each of its operands.
-- *Foreign Duals.* An operation passes on the mark that says which run each operand came from, and a slope is
-  only read from a Dual with the right mark (forward.stet). That two runs' marks differ is only tested.
+- *Foreign numbers.* An operation passes on the mark that says which run each operand came from. A slope is
+  only read from a Dual with the right mark (forward.stet), and a tape only records or sweeps numbers that
+  have its own (reverse.stet). That two runs' marks differ is only tested.
 - No index or integer in the package goes out of range.
 
 **Where the proofs stop**
@@ -159,11 +160,13 @@ bench/, in evaluations, over several runs on one machine.
 
 **Checked as it runs,** by a panic
 - A call refuses a result that depends on a number from a call that it's inside, from one that was inside
-  it, from another column of the same `forward_jacobian`, or from a Tape or a Dual that you made. It also
-  refuses one from a call at another point, which it knows by a 56-bit hash. A constant can be used anywhere.
+  it, from another column of the same `forward_jacobian`, or from a Tape or a Dual that you made. None of
+  that depends on a hash. It also refuses one from a call at another point, which it knows by a 56-bit hash.
+  A constant can be used anywhere.
 - `Dual.slope()` is for Duals that you made, and refuses a number that depends on a call's input.
-- A tape refuses another's number, by a 64-bit hash of how it was made. The exception is a twin of its own:
-  one at the same position, made by the same steps from equal inputs. It takes that for its own.
+- A Tape that you made refuses any call's number. Other numbers that a tape didn't record are refused by a
+  64-bit hash of how they were made. The exception is a twin of its own: one at the same position, made by
+  the same steps from equal inputs. It takes that for its own.
 - Likewise, a Dual from an earlier call at the same point counts as this call's. Nothing tells apart the
   Duals that you make yourself, so they all move together.
 - A call refuses to start if it's inside more than 100 others.

@@ -4,11 +4,14 @@
 part of autodiff
 
 // A number on a tape. A constant has no position, since it isn't recorded.
-pub type Variable { primal: F64, position: Size?, history: History = 0 }
+pub type Variable { primal: F64, position: Size?, history: History = 0, mark: Mark = unmarked }
+
+// A constant belongs to every tape.
+spec fn Variable.belongs_to(self, tape: Mark) -> Bool { @position is none or @mark == tape }
 
 // A hash of how a number was made: its value and position, and each operand's partial and history,
-// back to the inputs and their tape's mark. Two numbers that have the same history have the same
-// slopes.
+// back to the inputs. Two numbers that have the same history have the same slopes. It tells apart
+// the numbers of tapes that have the same mark.
 type History = u64
 
 fn history_of(value: F64, position: Size) -> History {
@@ -62,9 +65,9 @@ pub fn Tape.size(self) -> Size { @histories.size }
 // Records a number to differentiate with respect to.
 pub fn Tape.input(edit self, value: F64) -> Variable {
   position = @histories.size
-  history = extended(history_of(value, position), @mark, 0)
+  history = history_of(value, position)
   @histories.push(history)
-  Variable { primal: value, position, history }
+  Variable { primal: value, position, history, mark: @mark }
 }
 
 pub fn Tape.inputs(edit self, values: [F64]) -> List<Variable> {
@@ -92,18 +95,22 @@ pub Tape is Mode {
     claim result.node() == if added.is_empty() { none } else { old @size() }
     claim @size() == old @size() + if added.is_empty() { 0 } else { 1 }
 
+    // Its operands and its result all have this tape's mark, whatever their hashes are.
+    claim every (operand, _) in partials { operand.belongs_to(@mark) }
+    claim result.belongs_to(@mark) and @mark == old @mark
+
     target = @histories.size
     links_before = @links.size
     var history = history_of(value, target)
     for (variable, partial) in partials {
-      operand = variable.position_in(@histories) else continue
+      operand = variable.position_in(@histories, @mark) else continue
       @links.push(Link { target, operand, partial: partial_within_domain(value, partial) })
       history = extended(history, partial.bits(), variable.history)
     }
 
     if @links.size == links_before { return @constant(value) }
     @histories.push(history)
-    Variable { primal: value, position: target, history }
+    Variable { primal: value, position: target, history, mark: @mark }
   }
 }
 
@@ -111,6 +118,7 @@ pub Tape is Mode {
 // tape is unchanged, so you can ask about another output, or record more.
 pub fn Tape.slopes(self, output: Variable, inputs: [Variable]) -> List<F64> {
   claim Tape.sweep.calls.size == 1
+  claim output.belongs_to(@mark) and every input in inputs { input.belongs_to(@mark) }
   claim result.size == inputs.size
   claim every i, input in inputs {
     input.node() is some(node)
@@ -122,7 +130,7 @@ pub fn Tape.slopes(self, output: Variable, inputs: [Variable]) -> List<F64> {
 
   adjoints = @sweep(output)
   inputs.map(input => {
-    position = input.position_in(@histories)
+    position = input.position_in(@histories, @mark)
       else panic("a slope is with respect to an input, not a constant")
     finite_or_nan((adjoints[position] else wide.zero).narrowed())
   })
@@ -133,11 +141,12 @@ pub fn Tape.slopes(self, output: Variable, inputs: [Variable]) -> List<F64> {
 // NaN.
 fn Tape.sweep(self, output: Variable) -> List<Wide?> {
   claim pass_back.calls.size == @links.size
+  claim output.belongs_to(@mark)
   claim result.size == @histories.size
   claim every node, adjoint in result { identical(adjoint, slope_by_hand(@edges(), node, output)) }
 
   var adjoints = List<Wide?>.filled(@histories.size, none)
-  if output.position_in(@histories) is some(position) { adjoints[position] = wide.one }
+  if output.position_in(@histories, @mark) is some(position) { adjoints[position] = wide.one }
 
   for done, link in reverse @links {
     invariant every node, adjoint in adjoints {
@@ -160,11 +169,12 @@ fn pass_back(edit adjoints: [Wide?], link: Link) {
 }
 
 // Returns where a variable is among a tape's numbers, or none for a constant.
-fn Variable.position_in(self, histories: [History]) -> Size? {
+fn Variable.position_in(self, histories: [History], mark: Mark) -> Size? {
   claim if result is some(position) { position < histories.size }
+  claim @belongs_to(mark)
 
   position = try @position
-  if position >= histories.size or histories[position] != @history {
+  if @mark != mark or position >= histories.size or histories[position] != @history {
     panic("this Variable was recorded on another tape")
   }
 
