@@ -1,4 +1,4 @@
-import ./tests/helpers { Misuse, foreign_variable, misused, panic_of }
+import ./tests/helpers { Misuse, are_same, foreign_variable, misused, panic_of }
 import ./tests/operations { Operation, apply }
 
 // (x² + 3) / y - 2xy
@@ -110,6 +110,18 @@ test "a number that's used many times is swept once" {
   )
 
   expect found.slopes == [F64(2).powi(1000)]
+}
+
+test "an extreme link that the output doesn't use changes no slope" (a: F64, b: F64) {
+  for operation in Operation.all {
+    var tape = Tape()
+    xs = tape.inputs([a, b])
+    inner = apply(edit tape, operation, xs[0], xs[1])
+    output = apply(edit tape, operation, inner, xs[1])
+    before = tape.slopes(output, xs)
+    _ = tape.scale(xs[0], 1e-300)
+    expect tape.has_extreme_link and are_same(tape.slopes(output, xs), before)
+  }
 }
 
 test "a tape refuses a variable that it didn't record" {

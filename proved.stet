@@ -106,7 +106,8 @@ pub fn gradient_cost(trace: [Call], at: [F64], output: Size) -> List<F64> {
   require output < at.size + trace.size
 
   claim replay_on_tape.calls.size == 1 and Tape.sweep.calls.size == 1
-  claim autodiff.pass_back.calls.size == graph_of(trace, at.size).edges.size
+  claim autodiff.pass_back.calls.size + autodiff.pass_back_wide.calls.size
+    == graph_of(trace, at.size).edges.size
 
   gradient((edit m, inputs) => replay_on_tape(edit m, trace, inputs)[output], at).slopes
 }

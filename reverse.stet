@@ -34,8 +34,14 @@ type Link { target: Size, operand: Size, partial: F64 }
 
 // The mode whose numbers are Variables. The links are in the order of their targets. The histories
 // and the mark are kept only to recognize a Variable that belongs to another tape.
-pub type Tape { histories: List<History>, links: List<Link>, mark: Mark }
+pub type Tape {
+  histories: List<History>,
+  links: List<Link>,
+  mark: Mark,
+  has_extreme_link: Bool = false,
+}
   claim every link in @links { link.operand < link.target < @histories.size }
+  claim @has_extreme_link or every link in @links { not wide.is_extreme(link.partial) }
 
 // The graph that's been recorded, and a number's place in it, in the chain rule's terms.
 internal spec fn Tape.edges(self) -> [Edge] { as_edges(@links) }
@@ -104,6 +110,7 @@ pub Tape is Mode {
     var history = history_of(value, target)
     for (variable, partial) in partials {
       operand = variable.position_in(@histories, @mark) else continue
+      if wide.is_extreme(partial) { @has_extreme_link = true }
       @links.push(Link { target, operand, partial: partial_within_domain(value, partial) })
       history = extended(history, partial.bits(), variable.history)
     }
@@ -132,15 +139,52 @@ pub fn Tape.slopes(self, output: Variable, inputs: [Variable]) -> List<F64> {
   inputs.map(input => {
     position = input.position_in(@histories, @mark)
       else panic("a slope is with respect to an input, not a constant")
-    finite_or_nan((adjoints[position] else wide.zero).narrowed())
+    finite_or_nan(adjoints[position] else 0.0)
   })
 }
 
 // Returns the output's slope with respect to each recorded number, or none if the output wasn't
 // made from it. That differs from 0, which would turn the infinite partial of unused work into a
 // NaN.
-fn Tape.sweep(self, output: Variable) -> List<Wide?> {
-  claim pass_back.calls.size == @links.size
+fn Tape.sweep(self, output: Variable) -> List<F64?> {
+  claim pass_back.calls.size + pass_back_wide.calls.size == @links.size
+  claim output.belongs_to(@mark)
+  claim result.size == @histories.size
+  claim every node, adjoint in result {
+    identical(adjoint, chain_rule.narrowed(slope_by_hand(@edges(), node, output)))
+  }
+
+  if @has_extreme_link {
+    return @wide_sweep(output).map(adjoint => adjoint?.narrowed())
+  }
+
+  var adjoints = List<F64?>.filled(@histories.size, none)
+  if output.position_in(@histories, @mark) is some(position) { adjoints[position] = 1.0 }
+
+  for done, link in reverse @links {
+    invariant every node, adjoint in adjoints {
+      identical(as_wide(adjoint), slope_by_hand(@edges()[done..], node, output))
+    }
+
+    pass_back(edit adjoints, link)
+  }
+
+  adjoints
+}
+
+spec fn as_wide(slope: F64?) -> Wide? { Wide { fraction: try slope } }
+
+// One step of a sweep. It's a function so that a claim can count the steps.
+fn pass_back(edit adjoints: [F64?], link: Link) {
+  require link.operand < link.target < adjoints.size
+
+  adjoint = adjoints[link.target] else return
+  adjoints[link.operand] = (adjoints[link.operand] else 0.0) + link.partial * adjoint
+}
+
+// The sweep for a tape that has an extreme link. On any other, it would only be slower.
+fn Tape.wide_sweep(self, output: Variable) -> List<Wide?> {
+  claim pass_back_wide.calls.size == @links.size
   claim output.belongs_to(@mark)
   claim result.size == @histories.size
   claim every node, adjoint in result { identical(adjoint, slope_by_hand(@edges(), node, output)) }
@@ -153,14 +197,13 @@ fn Tape.sweep(self, output: Variable) -> List<Wide?> {
       identical(adjoint, slope_by_hand(@edges()[done..], node, output))
     }
 
-    pass_back(edit adjoints, link)
+    pass_back_wide(edit adjoints, link)
   }
 
   adjoints
 }
 
-// One step of a sweep. It's a function so that a claim can count the steps.
-fn pass_back(edit adjoints: [Wide?], link: Link) {
+fn pass_back_wide(edit adjoints: [Wide?], link: Link) {
   require link.operand < link.target < adjoints.size
 
   adjoint = adjoints[link.target] else return

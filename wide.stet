@@ -7,8 +7,6 @@
 
 must only panic explicitly
 
-import hint
-
 // The number `fraction` times 2 to the `exponent`. With the exponent 0, it's a plain F64.
 pub data Wide { fraction: F64, exponent: i32 = 0 }
 
@@ -21,9 +19,8 @@ pub fn Wide.narrowed(self) -> F64 {
 }
 
 // Returns this slope plus one more term of the chain rule.
-pub inline fn Wide.plus_product(self, partial: F64, factor: Wide) -> Wide {
+pub fn Wide.plus_product(self, partial: F64, factor: Wide) -> Wide {
   if (@exponent | factor.exponent) != 0 or is_extreme(partial) {
-    hint.cold_path()
     return @plus_wide_product(partial, factor)
   }
 
@@ -63,6 +60,6 @@ fn ldexp(fraction: F64, exponent: Int) -> Wide {
 
 fn is_in_range(x: F64) -> Bool { 1e-290 <= x.abs() <= 1e290 }
 
-fn is_extreme(partial: F64) -> Bool {
+pub fn is_extreme(partial: F64) -> Bool {
   not is_in_range(partial) and partial != 0.0 and partial.is_finite()
 }
