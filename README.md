@@ -107,9 +107,9 @@ bench/, in evaluations, over several runs on one machine.
 
 | Inputs | All cheap arithmetic | A function of `exp` and `sin` |
 |-|-|-|
-| 100 | 60 to 65 | 8 to 9 |
-| 10,000 | 70 to 75 | 10 to 11 |
-| 1,000,000 | 120 to 145 | 16 to 18 |
+| 100 | 70 to 80 | 9 to 11 |
+| 10,000 | 70 to 80 | 11 to 13 |
+| 1,000,000 | 115 to 155 | 16 to 18 |
 
 ## What's checked
 **Proved,** of the calls that return
@@ -154,8 +154,8 @@ bench/, in evaluations, over several runs on one machine.
   compared with products whose exponents can't overflow.
 - That valid calls return, that rounding stays small, and that a slope is NaN only where it should be. Both
   modes are compared with the chain rule on random programs, which include kinks, branches and NaNs.
-- A gradient's time. test/cost.stet compares it with an evaluation's, for up to 5,000 inputs, and
-  test/large.stet takes one of a million.
+- A gradient's time. test/cost.stet compares it with an evaluation's, for up to 5,000 inputs, with and
+  without extreme quotients, and test/large.stet takes one of a million.
 - The refusals below.
 
 **Checked as it runs,** by a panic

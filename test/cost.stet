@@ -16,6 +16,16 @@ fn waves<M: Mode>(edit m: M, xs: [M.Number]) -> M.Number {
   total
 }
 
+// Each quotient's partial is too small for an F64, if the inputs are near 400.
+fn far_logistics<M: Mode>(edit m: M, xs: [M.Number]) -> M.Number {
+  var total = m.constant(0.0)
+  for i in 0..operations {
+    total = m.add(total, m.ln(m.div(m.constant(1.0), m.offset(m.exp(xs[i % xs.size]), 1.0))))
+  }
+
+  total
+}
+
 fn check_ratio(what: Str, report: timing.Report, limit: F64) {
   ratio = report.cases[1].best() / report.cases[0].best()
   Console.print("{what}: {ratio.to_fixed(1)}")
@@ -33,6 +43,14 @@ fn main() {
     })
 
     check_ratio("evaluations for a gradient of {size} inputs", whole, 20.0)
+
+    far_points = timing.inputs([at.map(x => x + 400.0)])
+    far = timing.run(options, (edit bench) => {
+      bench.time("evaluate", far_points, xs => evaluate(far_logistics, xs))
+      bench.time("gradient", far_points, xs => gradient(far_logistics, xs))
+    })
+
+    check_ratio("the same through extreme quotients", far, 20.0)
 
     var tape = Tape()
     inputs = tape.inputs(at)

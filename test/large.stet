@@ -32,6 +32,20 @@ fn check_a_long_chain() {
   if forward != 5e6 or backward != 5e6 { fail Wrong { what: "a long chain's slope" } }
 }
 
+// Takes the reciprocal two million times, and each partial is 2^1200 or 2^-1200 in size.
+fn reciprocals<M: Mode>(edit m: M, x: M.Number) -> M.Number {
+  var y = x
+  for _ in 0..1_000_000 { y = m.powi(m.div(m.constant(1.0), y), -1) }
+  y
+}
+
+fn check_a_chain_of_extreme_quotients() {
+  far = F64(1).ldexp(600)
+  forward = derivative((edit m, x) => reciprocals(edit m, m.scale(x, far)), 1.0).slope
+  backward = gradient((edit m, xs) => reciprocals(edit m, xs[0]), [far]).slopes[0]
+  if forward != far or backward != 1.0 { fail Wrong { what: "a chain of extreme quotients" } }
+}
+
 // Output i is the sum of the squares of inputs 0 to i.
 fn running_squares<M: Mode>(edit m: M, xs: [M.Number]) -> List<M.Number> {
   var total = m.constant(0.0)
@@ -52,5 +66,6 @@ fn check_a_large_jacobian() {
 fn main() {
   check_a_million_inputs()
   check_a_long_chain()
+  check_a_chain_of_extreme_quotients()
   check_a_large_jacobian()
 }
