@@ -1,14 +1,7 @@
 # Notes
 
 ## Open questions about the spec
-- **Should derivatives nest?** The spec asks for first derivatives, and has a primitive supply its
-  partial derivatives as data. So those are plain numbers, and there are no second derivatives. An inner call
-  refuses an outer call's number, since taking it as a constant would silently lose the outer slope.
-- **Should a number's exact twin be refused?** Two hand-made tapes that each record `input(1.0)` take each
-  other's for their own. So do two calls in a row at one point, and all hand-made Duals move together.
-  Telling them apart needs an id from the caller, or a port, which constants and parallel loops can't use.
-- **May a closure read the slope of its own call's number?** `Dual.slope()` refuses, because it can't tell that
-  from an outer number that has strayed among hand-made Duals (rule 7). A second method could allow it.
+None.
 
 ## Rules that must always hold
 1. Differentiating my function never changes its value. Both modes return what plain evaluation gives.
