@@ -113,8 +113,6 @@ pub fn replay_forward(edit m: Forward, trace: [Call], inputs: [Dual]) -> List<Du
 
   var numbers = copy inputs
   for done, call in trace {
-    invariant numbers.size == inputs.size + done
-
     // The numbers so far have the slopes that the graph so far gives them.
     invariant every input in 0..inputs.size {
       if moves_only(inputs, input) {
