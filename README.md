@@ -90,7 +90,7 @@ if its size is from 1e-290 to 1e290.
   reverse.
 - `div`, `powi` and `pow` don't lose a slope just because their own partial won't fit in an F64. If a step's
   operands and value are in range, and so are the slopes that a mode carries into it and out of it, the slope
-  is right. So `ln(1 / (1 + exp(-x)))` has the slope 1 at -600.
+  is right up to rounding. So `ln(1 / (1 + exp(-x)))` has the slope 1 at -600.
 - Where a partial that's out of range takes a slope out of range, reverse mode holds that slope with a wider
   exponent until it comes back. Forward mode doesn't.
 - Beyond that, F64's range is the limit, even while the values are fine, and perhaps in just one mode. An
@@ -128,7 +128,8 @@ bench/, in evaluations, over several runs on one machine.
   step whose value is NaN, or whose partial isn't finite (laws.stet).
 - *Built-in functions.* For all operands, each is one primitive whose partials are the formulas listed in
   partials.stet. But `sum` is one for each term, and `min` and `max` return an operand as it is, unless
-  either is NaN. A quotient or a power with an extreme partial is two, with the factors that are listed there.
+  either is NaN. A quotient or a power whose partial is beyond 2^1000 or 2^-1000 is two, with the factors
+  that are listed there.
 - *Cost.* A gradient runs your function once, and sweeps once, with one step for each link on the tape. A
   reverse Jacobian sweeps once for each output. Recording a primitive adds at most one entry to the tape,
   and one link for each of its operands.
