@@ -2,8 +2,6 @@
 
 part of autodiff
 
-import hint
-
 pub fn Mode.add(edit self, a: Self.Number, b: Self.Number) -> Self.Number {
   @primitive(a.value() + b.value(), [(a, 1.0), (b, 1.0)])
 }
@@ -16,16 +14,11 @@ pub fn Mode.mul(edit self, a: Self.Number, b: Self.Number) -> Self.Number {
   @primitive(a.value() * b.value(), [(a, b.value()), (b, a.value())])
 }
 
-pub inline fn Mode.div(edit self, a: Self.Number, b: Self.Number) -> Self.Number {
-  quotient = a.value() / b.value()
-  if has_extreme_slope(b.value(), -1.0, quotient) {
-    hint.cold_path()
-    by_b = @split_slope(b, -1.0, quotient)
-    return @primitive(quotient, [(a, 1.0 / b.value()), by_b])
-  }
-
+pub fn Mode.div(edit self, a: Self.Number, b: Self.Number) -> Self.Number {
   // The textbook's -a / b² would overflow or underflow long before the slope itself does.
-  @primitive(quotient, [(a, 1.0 / b.value()), (b, -quotient / b.value())])
+  quotient = a.value() / b.value()
+  by_b = @split_if_extreme(b, -1.0, quotient, -quotient / b.value())
+  @primitive(quotient, [(a, 1.0 / b.value()), by_b])
 }
 
 pub fn Mode.neg(edit self, x: Self.Number) -> Self.Number { @primitive(-x.value(), [(x, -1.0)]) }
@@ -59,13 +52,8 @@ pub fn Mode.sqrt(edit self, x: Self.Number) -> Self.Number {
 }
 
 // Raises x, which may be negative, to a whole power.
-pub inline fn Mode.powi(edit self, x: Self.Number, exponent: Int) -> Self.Number {
+pub fn Mode.powi(edit self, x: Self.Number, exponent: Int) -> Self.Number {
   power = x.value().powi(exponent)
-  if has_extreme_slope(x.value(), F64(exponent), power) {
-    hint.cold_path()
-    by_x = @split_slope(x, F64(exponent), power)
-    return @primitive(power, [by_x])
-  }
 
   // Dividing by x would lose the slope at 0, and subtracting from the least Int would overflow.
   one_power_less = match exponent {
@@ -74,7 +62,8 @@ pub inline fn Mode.powi(edit self, x: Self.Number, exponent: Int) -> Self.Number
     else => power / x.value()
   }
 
-  @primitive(power, [(x, F64(exponent) * one_power_less)])
+  by_x = @split_if_extreme(x, F64(exponent), power, F64(exponent) * one_power_less)
+  @primitive(power, [by_x])
 }
 
 // The base may be negative only if the exponent is a whole number, and a constant.
@@ -84,13 +73,8 @@ pub fn Mode.pow(edit self, base: Self.Number, exponent: Self.Number) -> Self.Num
 
   // 0 to any positive power is 0, where the formula would give 0 times infinity.
   by_exponent = if x == 0.0 and y > 0.0 { 0.0 } else { power * x.ln() }
-  if has_extreme_slope(x, y, power) {
-    hint.cold_path()
-    by_base = @split_slope(base, y, power)
-    return @primitive(power, [by_base, (exponent, by_exponent)])
-  }
-
-  @primitive(power, [(base, power_slope(x, y, power)), (exponent, by_exponent)])
+  by_base = @split_if_extreme(base, y, power, power_slope(x, y, power))
+  @primitive(power, [by_base, (exponent, by_exponent)])
 }
 
 // y xʸ⁻¹, where `power` is xʸ.
@@ -110,31 +94,32 @@ fn is_normal(x: F64) -> Bool { x.is_finite() and x.abs() >= F64.smallest_normal(
 // A quotient's or a power's partial, y value / x, can be from 1e-580 to 1e580 in size while x and
 // the value are in range. One that's beyond `huge` or its reciprocal is applied as two factors.
 //
-// `div` and `powi` are inline, and mark that path as cold, so that plain evaluation drops it.
+// The two functions for that are inline, and use only arithmetic, so plain evaluation drops them.
 const huge = F64(1).ldexp(1000)
 
-// The value varies as xʸ. It's false at a pole, and if the value itself has left F64's range.
-inline fn has_extreme_slope(x: F64, y: F64, value: F64) -> Bool {
-  (above, below) = ((y * value).abs(), x.abs())
-  (above > below * huge or above * huge < below)
-    and is_normal(x)
-    and is_normal(y)
-    and is_normal(value)
-}
-
-// Applies the first factor. The result stands in for x, and is paired with the second.
-inline fn Mode.split_slope(edit self, x: Self.Number, y: F64, value: F64) -> (Self.Number, F64) {
-  (first, second) = slope_factors(x.value(), y, value)
+// Pairs x with its partial, where the value varies as xʸ. If that's extreme, this applies the first
+// factor, and pairs the result with the second.
+inline fn Mode.split_if_extreme(
+  edit self,
+  x: Self.Number,
+  y: F64,
+  value: F64,
+  partial: F64,
+) -> (Self.Number, F64) {
+  (first, second) = slope_factors(x.value(), y, value) else return (x, partial)
   (@primitive(x.value(), [(x, first)]), second)
 }
 
 // Both factors shrink a slope, or both enlarge it, so the slope between them is in range if those
 // on either side are. A sweep meets the second one first, and that's extreme enough for wide.stet.
-fn slope_factors(x: F64, y: F64, value: F64) -> (F64, F64) {
-  fraction = y.frexp().0 * value.frexp().0 / x.frexp().0
-  exponent = y.frexp().1 + value.frexp().1 - x.frexp().1
-  if exponent < 0 { return (fraction.ldexp(exponent + 1000), 1.0 / huge) }
-  (fraction.ldexp(exponent - 1000), huge)
+inline fn slope_factors(x: F64, y: F64, value: F64) -> (F64, F64)? {
+  (above, below) = ((y * value).abs(), x.abs())
+  is_tiny = above * huge < below
+  if not (is_tiny or above > below * huge) { return none }
+
+  // There's no slope to save at a pole, or if the value itself has left F64's range.
+  if not (is_normal(x) and is_normal(y) and is_normal(value)) { return none }
+  if is_tiny { (y * value * huge / x, 1.0 / huge) } else { (y * (value / (x * huge)), huge) }
 }
 
 pub fn Mode.exp(edit self, x: Self.Number) -> Self.Number {

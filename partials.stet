@@ -97,13 +97,11 @@ spec fn power_split(at: Int, x: F64, y: F64, value: F64) -> Split? {
   if not (size > x.abs() * limit or size * limit < x.abs()) { return none }
   if not (is_normal(x) and is_normal(y) and is_normal(value)) { return none }
 
-  fraction = y.frexp().0 * value.frexp().0 / x.frexp().0
-  exponent = y.frexp().1 + value.frexp().1 - x.frexp().1
-  if exponent < 0 {
-    return Split { at, first: fraction.ldexp(exponent + 1000), second: 1.0 / limit }
+  if size * limit < x.abs() {
+    return Split { at, first: y * value * limit / x, second: 1.0 / limit }
   }
 
-  Split { at, first: fraction.ldexp(exponent - 1000), second: limit }
+  Split { at, first: y * (value / (x * limit)), second: limit }
 }
 
 spec fn is_normal(x: F64) -> Bool { x.is_finite() and x.abs() >= F64.smallest_normal() }
@@ -177,8 +175,7 @@ pub fn powi(edit spy: Spy, x: Named, exponent: Int) -> Named {
   spec extreme = power_split(0, x.primal, F64(exponent), x.primal.powi(exponent))
   claim if extreme is some(split) { is_two_calls(old spy, spy, result, partials, split) }
   claim if extreme is none { is_one_call(old spy, spy, result, partials) } by {
-    cases exponent == 0
-    cases exponent > 0
+    prove if exponent == 0 { identical(F64(exponent) * 0.0, 0.0) }
   }
 
   spy.powi(x, exponent)
