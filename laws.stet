@@ -133,6 +133,12 @@ spec fn is_widely_spoiled(slope: Wide?) -> Bool {
   slope is some(number) and number.exponent == 0 and not number.fraction.is_finite()
 }
 
+proof fn spoiled_term_spoils_sum(sum: Wide, partial: F64, factor: Wide) {
+  claim if is_widely_spoiled(sum) or not partial.is_finite() or is_widely_spoiled(factor) {
+    is_widely_spoiled(sum.plus_product(partial, factor))
+  }
+}
+
 proof fn feeds_by_first_edge(first: Edge, later: [Edge], start: Int, end: Int) {
   claim feeds([first] + later, start, end)
     == (feeds(later, start, end) or (first.operand == start and feeds(later, first.target, end)))
@@ -190,5 +196,12 @@ proof fn backward_through(before: [Edge], edge: Edge, after: [Edge], input: Int,
     backward_through(before[1..], edge, after, input, output)
     backward_through(before[1..], edge, after, first.target, output)
     feeds_by_first_edge(first, before[1..], input, edge.operand)
+
+    // Without this step, the proof needs the longer search.
+    spec later = before[1..] + [edge] + after
+    if widely_rounded(backward(later, first.target, output)) is some(factor) {
+      spec sum = widely_rounded(backward(later, input, output)) else wide.zero
+      spoiled_term_spoils_sum(sum, first.partial, factor)
+    }
   }
 }
