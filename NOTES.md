@@ -33,5 +33,5 @@ None.
   sides share.
 - `sin` and `cos` are NaN beyond 2^53, as F64's are.
 - If `pow` overflows, its slope with respect to the exponent is NaN.
-- A quotient or a power whose partial is beyond 2^1000 or 2^-1000 is two primitives, so it counts twice in
-  `Tape.size()`, and a Mode of your own gets two calls.
+- A quotient or a power that's two primitives (README.md says when) counts twice in `Tape.size()`, and a Mode
+  of your own gets two calls.

@@ -128,8 +128,8 @@ bench/, in evaluations, over several runs on one machine.
   step whose value is NaN, or whose partial isn't finite (laws.stet).
 - *Built-in functions.* For all operands, each is one primitive whose partials are the formulas listed in
   partials.stet. But `sum` is one for each term, and `min` and `max` return an operand as it is, unless
-  either is NaN. A quotient or a power whose partial is beyond 2^1000 or 2^-1000 is two, with the factors
-  that are listed there.
+  either is NaN. A quotient or a power is two, with the factors that are listed there, if the partial for its
+  divisor or base is beyond 2^1000 or 2^-1000, and that operand, the value and any exponent are normal floats.
 - *Cost.* A gradient runs your function once, and sweeps once, with one step for each link on the tape. A
   reverse Jacobian sweeps once for each output. Recording a primitive adds at most one entry to the tape,
   and one link for each of its operands.
