@@ -1,7 +1,10 @@
 # Notes
 
 ## Open questions about the spec
-None.
+- Which wins where a gradient's slope is NaN only because a first partial is too large to store, as `ln`'s
+  is below 5.6e-309? An input whose slope is NaN has to have NaN on the diagonal, but no logarithm may spoil
+  an entry for that reason, and the slopes have to stay as they are. For now the diagonal is NaN, and so is
+  that input's part of a product that moves it. The other entries are worked out.
 
 ## Rules that must always hold
 1. Differentiating my function never changes its value. Both modes return what plain evaluation gives.
@@ -19,6 +22,17 @@ None.
 8. A quotient or a power of numbers that are in range, from 1e-290 to 1e290 in size, never spoils a slope
    that's in range, in either mode.
 9. A forward Jacobian is never put together from runs that gave different values.
+10. A Hessian or its product with a direction runs my function once, and has a gradient's value and slopes,
+    to the last bit.
+11. A second derivative is what the chain rule gives by hand, up to rounding and within range. Where that
+    needs a partial that's unknown or isn't finite, it's NaN, and never a plausible number. Other entries are
+    unharmed, and none is infinite.
+12. A Hessian is exactly symmetric, and a product agrees with it, up to rounding. An input whose rate is 0
+    can't spoil a product.
+13. A product costs a constant multiple of one evaluation, with memory proportional to the operations
+    recorded. A Hessian takes a product's time for each input, and a product's memory besides the matrix.
+14. No quotient, power, square root or logarithm spoils a second derivative just because its own partial,
+    first or second, is too large or too small to store.
 
 ## Other rules
 - Zero times an infinite slope is NaN. So `sqrt(x * x)` has no slope at 0, where `abs` and `hypot` do.
@@ -35,3 +49,9 @@ None.
 - If `pow` overflows, its slope with respect to the exponent is NaN.
 - A quotient or a power that's two primitives (README.md says when) counts twice in `Tape.size()`, and a Mode
   of your own gets two calls.
+- A second partial of 0 is still a term, so it's NaN next to a missing slope. A power always has such a term,
+  even to the power 0 or 1. `abs` away from 0 has none, and nor has a quotient for its dividend alone.
+- A negative base has no second partial that involves the exponent. A base of 0 has a mixed one only if the
+  exponent is above 1.
+- A rate that isn't finite gives NaN wherever its input's column has a term, and leaves the rest alone.
+- A primitive's pairs are checked even if its operands are constants, or its result isn't used.
