@@ -43,6 +43,39 @@ fn Wide.plus_wide_product(self, partial: F64, factor: Wide) -> Wide {
   ldexp(sum.ldexp(sum_exponent - exponent) + term.ldexp(term_exponent - exponent), exponent)
 }
 
+// Second derivatives use the rest of this arithmetic, where any result that's out of range gets an
+// exponent of its own. It rounds as F64's does, and treats infinities and NaNs in the same way.
+
+pub fn of(x: F64) -> Wide { Wide { fraction: x } }
+
+pub fn Wide.plus(self, other: Wide) -> Wide {
+  // A sum of F64s loses nothing to underflow.
+  plain = @fraction + other.fraction
+  if (@exponent | other.exponent) == 0 and plain.is_finite() { return of(plain) }
+
+  if @fraction == 0.0 { return other }
+  if other.fraction == 0.0 { return self }
+  ((left, left_exponent), (right, right_exponent)) = (@frexp(), other.frexp())
+  exponent = max(left_exponent, right_exponent)
+  ldexp(left.ldexp(left_exponent - exponent) + right.ldexp(right_exponent - exponent), exponent)
+}
+
+pub fn Wide.times(self, other: Wide) -> Wide {
+  plain = @fraction * other.fraction
+  if (@exponent | other.exponent) == 0 and is_in_range(plain) { return of(plain) }
+
+  ((left, left_exponent), (right, right_exponent)) = (@frexp(), other.frexp())
+  ldexp(left * right, left_exponent + right_exponent)
+}
+
+pub fn Wide.over(self, other: Wide) -> Wide {
+  plain = @fraction / other.fraction
+  if (@exponent | other.exponent) == 0 and is_in_range(plain) { return of(plain) }
+
+  ((left, left_exponent), (right, right_exponent)) = (@frexp(), other.frexp())
+  ldexp(left / right, left_exponent - right_exponent)
+}
+
 fn Wide.frexp(self) -> (F64, Int) {
   (fraction, exponent) = @fraction.frexp()
   (fraction, exponent + @exponent)

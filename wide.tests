@@ -1,4 +1,5 @@
 import ./autodiff { Mode, gradient }
+import ./tests/helpers { is_same }
 
 // Multiplies a number's slope by 2^1000 this many times, or divides it if that's negative.
 fn shifted<M: Mode>(edit m: M, x: M.Number, times: Int) -> M.Number {
@@ -68,4 +69,40 @@ test "a slope that outgrows its exponent overflows or underflows" {
   expect zero.plus_product(1e300, Wide { fraction: 1.0, exponent: greatest }).narrowed()
     == F64.infinity()
   expect zero.plus_product(1e-300, Wide { fraction: 1.0, exponent: least }) == zero
+}
+
+// x times 2 to this many thousands.
+fn far(x: F64, thousands: Int) -> Wide {
+  var number = of(x)
+  for _ in 0..thousands.abs() {
+    number = number.times(of(F64(1).ldexp(1000 * thousands.sign())))
+  }
+
+  number
+}
+
+fn brought_back(x: Wide, thousands: Int) -> F64 { x.over(far(1.0, thousands)).narrowed() }
+
+test "wide arithmetic rounds as F64's does, at every size" (a: i32, b: i32, i: Shift, j: Shift) {
+  (x, y) = (F64(a) / 7.0, F64(b) / 3.0)
+  expect is_same(brought_back(far(x, i).times(far(y, j)), i + j), x * y)
+  expect is_same(brought_back(far(x, i).over(far(y, j)), i - j), x / y)
+  expect is_same(brought_back(far(x, i).plus(far(y, i)), i), x + y)
+  if i > j {
+    (size, expected) = if x == 0.0 { (j, y) } else { (i, x + y.ldexp(1000 * (j - i))) }
+    expect brought_back(far(x, i).plus(far(y, j)), size) == expected
+    expect brought_back(far(y, j).plus(far(x, i)), size) == expected
+  }
+}
+
+test "a sum of the greatest F64s doesn't overflow" {
+  greatest = of(F64.max_value())
+  expect greatest.plus(greatest).over(of(2.0)).narrowed() == F64.max_value()
+}
+
+test "a number that isn't finite spoils a wide sum or product" {
+  (bad, other) = (of(each(F64.nan(), F64.infinity())), far(each(0.0, 1.0), each(-3, 0, 3)))
+  for found in [bad.plus(other), other.plus(bad), bad.times(other), other.times(bad)] {
+    expect not found.times(far(1.0, -9)).narrowed().is_finite()
+  }
 }
