@@ -1,4 +1,4 @@
-// Derivatives, gradients and Jacobians of numerical functions, exact up to rounding.
+// Derivatives, gradients, Jacobians and Hessians of numerical functions, exact up to rounding.
 //
 // Write a function once, for any Mode, and do its arithmetic through that mode:
 //
@@ -6,7 +6,7 @@
 
 pub module
 
-part functions, forward, reverse, jacobian, marks
+part functions, forward, reverse, jacobian, curved_tape, hessian, marks
 
 must only panic explicitly
 
@@ -34,8 +34,40 @@ pub trait Mode {
   // partial derivative with respect to that operand, at this point:
   //
   //     m.primitive(x.value() * y.value(), [(x, y.value()), (y, x.value())])
+  //
+  // Its second partials are unknown. To give those too, use `curved_primitive`.
   primitive(edit self, value: F64, partials: [(Self.Number, F64)]) -> Self.Number uses nothing
     claim identical(result.value(), value)
+
+  // A primitive whose second partials are known. Only a mode that needs them, or that hands its
+  // calls on to one, has to define this.
+  inline primitive_with_curvature(
+    edit self,
+    value: F64,
+    partials: [(Self.Number, F64)],
+    curvature: Curvature,
+  ) -> Self.Number uses nothing {
+    claim identical(result.value(), value)
+
+    @primitive(value, partials)
+  }
+}
+
+// What a primitive says about its second partials.
+pub type Curvature = unknown | pairs([(Int, Int, F64)])
+
+// Applies an operation of your own that has second derivatives. Each of `second_partials` has the
+// positions of two operands in `partials`, and the second partial with respect to those. Give a
+// pair once, in either order, or leave it out if it has no term:
+//
+//     m.curved_primitive(x.value() * y.value(), [(x, y.value()), (y, x.value())], [(0, 1, 1.0)])
+pub inline fn Mode.curved_primitive(
+  edit self,
+  value: F64,
+  partials: [(Self.Number, F64)],
+  second_partials: [(Int, Int, F64)],
+) -> Self.Number {
+  @primitive_with_curvature(value, partials, :pairs(second_partials))
 }
 
 F64 is Scalar {

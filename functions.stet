@@ -3,15 +3,15 @@
 part of autodiff
 
 pub fn Mode.add(edit self, a: Self.Number, b: Self.Number) -> Self.Number {
-  @primitive(a.value() + b.value(), [(a, 1.0), (b, 1.0)])
+  @curved_primitive(a.value() + b.value(), [(a, 1.0), (b, 1.0)], [])
 }
 
 pub fn Mode.sub(edit self, a: Self.Number, b: Self.Number) -> Self.Number {
-  @primitive(a.value() - b.value(), [(a, 1.0), (b, -1.0)])
+  @curved_primitive(a.value() - b.value(), [(a, 1.0), (b, -1.0)], [])
 }
 
 pub fn Mode.mul(edit self, a: Self.Number, b: Self.Number) -> Self.Number {
-  @primitive(a.value() * b.value(), [(a, b.value()), (b, a.value())])
+  @curved_primitive(a.value() * b.value(), [(a, b.value()), (b, a.value())], [(0, 1, 1.0)])
 }
 
 pub fn Mode.div(edit self, a: Self.Number, b: Self.Number) -> Self.Number {
@@ -21,20 +21,22 @@ pub fn Mode.div(edit self, a: Self.Number, b: Self.Number) -> Self.Number {
   @primitive(quotient, [(a, 1.0 / b.value()), by_b])
 }
 
-pub fn Mode.neg(edit self, x: Self.Number) -> Self.Number { @primitive(-x.value(), [(x, -1.0)]) }
+pub fn Mode.neg(edit self, x: Self.Number) -> Self.Number {
+  @curved_primitive(-x.value(), [(x, -1.0)], [])
+}
 
 // Adds a plain number to x.
 pub fn Mode.offset(edit self, x: Self.Number, amount: F64) -> Self.Number {
-  @primitive(x.value() + amount, [(x, 1.0)])
+  @curved_primitive(x.value() + amount, [(x, 1.0)], [])
 }
 
 // Multiplies x by a plain number.
 pub fn Mode.scale(edit self, x: Self.Number, factor: F64) -> Self.Number {
-  @primitive(x.value() * factor, [(x, factor)])
+  @curved_primitive(x.value() * factor, [(x, factor)], [])
 }
 
 pub fn Mode.square(edit self, x: Self.Number) -> Self.Number {
-  @primitive(x.value() * x.value(), [(x, 2.0 * x.value())])
+  @curved_primitive(x.value() * x.value(), [(x, 2.0 * x.value())], [(0, 0, 2.0)])
 }
 
 // Adds the terms from first to last. The sum of none is 0.

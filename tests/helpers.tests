@@ -38,6 +38,15 @@ pub fn is_close(found: F64, expected: F64) -> Bool {
   found.is_near(expected, 4.0 * F64.epsilon() * expected.abs())
 }
 
+// Whether a number is right to a relative 1e-12. So a 0 has to be exact, and a NaN has to be one.
+pub fn is_right(found: F64, expected: F64) -> Bool {
+  is_same(found, expected) or found.is_near(expected, 1e-12 * expected.abs())
+}
+
+pub fn are_right(found: [F64], expected: [F64]) -> Bool {
+  found.size == expected.size and every i in 0..found.size { is_right(found[i], expected[i]) }
+}
+
 // Differentiates one operation in both modes, which have to agree exactly.
 pub fn differentiate(operation: Operation, a: F64, b: F64 = 0.0) -> Gradient {
   backward = gradient((edit m, xs) => apply(edit m, operation, xs[0], xs[1]), [a, b])

@@ -1,0 +1,124 @@
+// The mode for second derivatives. It records on an ordinary Tape, which gives a gradient's slopes
+// and refuses what a gradient does, and keeps each step's first and second partials beside that.
+
+part of autodiff
+
+// A Link whose partial needn't fit in an F64.
+type WideLink { target: Size, operand: Size, partial: Wide }
+
+// A second partial. The partial of `target` with respect to `operand` changes at this rate, as the
+// number at `along` moves. So a pair of different operands is two bends.
+type Bend { target: Size, operand: Size, along: Size, partial: Wide }
+
+// The mode that `hessian` and `hessian_product` run a function in.
+pub type CurvedTape { tape: Tape, links: List<WideLink>, bends: List<Bend> }
+
+pub CurvedTape is Mode {
+  Number = Variable
+
+  fn constant(self, value: F64) -> Variable { @tape.constant(value) }
+
+  fn primitive(edit self, value: F64, partials: [(Variable, F64)]) -> Variable {
+    @primitive_with_curvature(value, partials, :unknown)
+  }
+
+  fn primitive_with_curvature(
+    edit self,
+    value: F64,
+    partials: [(Variable, F64)],
+    curvature: Curvature,
+  ) -> Variable {
+    if curvature is :pairs(pairs) { check_pairs(pairs, partials.size) }
+    output = @tape.primitive(value, partials)
+    target = output.position else return output
+
+    // A step that's outside its domain has no second partials, even if it's a sum.
+    match if value.is_nan() { :unknown } else { curvature } {
+      :unknown => for (x, partial) in partials {
+        @link(target, x, wide.of(partial_within_domain(value, partial)))
+
+        // The output moves whenever any operand does, so this one bend stands for all of x's pairs.
+        @bend(target, x, output, wide.of(F64.nan()))
+      }
+      :pairs(pairs) => {
+        for (x, partial) in partials { @link(target, x, wide.of(partial)) }
+        for (i, j, partial) in pairs {
+          @bend(target, partials[i].0, partials[j].0, wide.of(partial))
+          if i != j {
+            @bend(target, partials[j].0, partials[i].0, wide.of(partial))
+          }
+        }
+      }
+    }
+
+    output
+  }
+}
+
+fn check_pairs(pairs: [(Int, Int, F64)], operands: Size) {
+  claim every (i, j, _) in pairs { 0 <= i < operands and 0 <= j < operands }
+
+  if pairs.any(((i, j, _)) => not (0 <= i < operands and 0 <= j < operands)) {
+    panic("a second partial names an operand that its primitive lacks")
+  }
+
+  // Most steps have one pair at most, and shouldn't pay for a Set.
+  if pairs.size > 1 and Set.of(pairs.map(((i, j, _)) => (min(i, j), max(i, j)))).size < pairs.size {
+    panic("a primitive gives a pair of its operands twice")
+  }
+}
+
+// A constant has no links or bends.
+fn CurvedTape.link(edit self, target: Size, x: Variable, partial: Wide) {
+  operand = x.position else return
+  @links.push(WideLink { target, operand, partial })
+}
+
+fn CurvedTape.bend(edit self, target: Size, x: Variable, y: Variable, partial: Wide) {
+  operand = x.position else return
+  along = y.position else return
+  @bends.push(Bend { target, operand, along, partial })
+}
+
+// In these sweeps, as in a Tape's, none is a sum of no terms. It differs from 0, which a missing
+// partial would turn into a NaN.
+
+// Returns the output's slope with respect to each recorded number.
+fn CurvedTape.adjoints(self, output: Variable) -> List<Wide?> {
+  var adjoints = List<Wide?>.filled(@tape.size(), none)
+  if output.position_in(@tape.histories, @tape.mark) is some(at) { adjoints[at] = wide.one }
+  @sweep_back(edit adjoints)
+  adjoints
+}
+
+// Returns the rate at which each input's slope changes, as the inputs move in this direction.
+fn CurvedTape.slope_rates(self, adjoints: [Wide?], direction: [F64]) -> List<F64> {
+  var rates = List<Wide?>.filled(@tape.size(), none)
+  for input, rate in direction {
+    if rate != 0.0 { rates[input] = wide.of(rate) }
+  }
+
+  for link in @links {
+    rate = rates[link.operand] else continue
+    add_term(edit rates[link.target], link.partial.times(rate))
+  }
+
+  var adjoint_rates = List<Wide?>.filled(@tape.size(), none)
+  for bend in @bends {
+    adjoint = adjoints[bend.target] else continue
+    rate = rates[bend.along] else continue
+    add_term(edit adjoint_rates[bend.operand], adjoint.times(bend.partial).times(rate))
+  }
+
+  @sweep_back(edit adjoint_rates)
+  adjoint_rates[..direction.size].map(rate => finite_or_nan(rate?.narrowed() else 0.0))
+}
+
+fn CurvedTape.sweep_back(self, edit sums: [Wide?]) {
+  for link in reverse @links {
+    sum = sums[link.target] else continue
+    add_term(edit sums[link.operand], link.partial.times(sum))
+  }
+}
+
+fn add_term(edit sum: Wide?, term: Wide) { sum = (sum else wide.zero).plus(term) }

@@ -1,0 +1,44 @@
+// Second derivatives, for functions that return one number.
+
+part of autodiff
+
+// `product[i]` is row i of the Hessian times the direction.
+pub data HessianProduct { value: F64, slopes: List<F64>, product: List<F64> }
+
+// Multiplies the Hessian by a direction, which has a rate for each input, without forming the
+// matrix. It calls f once. An input whose rate is 0 is held still.
+pub fn hessian_product<E>(
+  f: fn(edit CurvedTape, [Variable]) -> Variable fails E,
+  at: [F64],
+  direction: [F64],
+) -> HessianProduct fails E {
+  if direction.size != at.size { panic("a direction needs one rate for each input") }
+  run = recorded(f, at)
+  HessianProduct { value: run.value, slopes: run.slopes, product: run.product(direction) }
+}
+
+// One run of a function, with all that doesn't depend on a direction.
+type Recording { curved: CurvedTape, value: F64, slopes: List<F64>, adjoints: List<Wide?> }
+
+fn recorded<E>(f: fn(edit CurvedTape, [Variable]) -> Variable fails E, at: [F64]) -> Recording
+    fails E {
+  with_mark_at(at, mark => {
+    var tape = Tape.marked(mark)
+    inputs = tape.inputs(at)
+    var curved = CurvedTape { tape, links: [], bends: [] }
+    output = f(edit curved, inputs)
+    (slopes, adjoints) = (curved.tape.slopes(output, inputs), curved.adjoints(output))
+    Recording { curved, value: output.value(), slopes, adjoints }
+  })
+}
+
+fn Recording.product(self, direction: [F64]) -> List<F64> {
+  var product = @curved.slope_rates(@adjoints, direction)
+
+  // A missing slope has no rate of change, even if every step that it came through is linear.
+  for input, rate in direction {
+    if rate != 0.0 and @slopes[input].is_nan() { product[input] = F64.nan() }
+  }
+
+  product
+}

@@ -1,0 +1,50 @@
+import autodiff { HessianProduct, Mode, Scalar, hessian_product }
+import ../bench/rosenbrock { rosenbrock }
+import ./helpers { are_right, is_right, panic_of }
+
+test "a product has the value, the slopes and the Hessian times the direction" {
+  found = hessian_product(rosenbrock, [-1.2, 1.0], [1.0, -2.0])
+  expect is_right(found.value, 24.2) and are_right(found.slopes, [-215.6, -88.0])
+  expect are_right(found.product, [370.0, 80.0])
+}
+
+fn counted<M: Mode>(edit m: M, xs: [M.Number], edit runs: Int) -> M.Number {
+  runs += 1
+  rosenbrock(edit m, xs)
+}
+
+test "each call runs the function once" {
+  var runs = 0
+  _ = hessian_product((edit m, xs) => counted(edit m, xs, edit runs), [-1.2, 1.0], [1.0, -2.0])
+  expect runs == 1
+}
+
+data Negative {}
+
+fn refuse_negative<M: Mode>(edit m: M, xs: [M.Number]) -> M.Number {
+  if xs[0].value() < 0.0 { fail Negative {} }
+  m.square(xs[0])
+}
+
+test "a function's own failure reaches the caller" {
+  expect hessian_product(refuse_negative, [-1.0], [1.0]) fails Negative {}
+}
+
+test "a direction of the wrong length is refused" {
+  direction = List.filled(each(0, 1, 3), 1.0)
+  expect panic_of(() => hessian_product(rosenbrock, [1.0, 2.0], direction))
+    == "a direction needs one rate for each input"
+}
+
+test "a function needn't have inputs, or use them" {
+  expect hessian_product((edit m, _) => m.constant(7.0), [], [])
+    == HessianProduct { value: 7.0, slopes: [], product: [] }
+  expect hessian_product((edit m, _) => m.constant(7.0), [1.0], [1.0]).product == [0.0]
+  expect hessian_product((edit _, xs) => xs[0], [1.0], [1.0]).product == [0.0]
+}
+
+test "a rate that isn't finite spoils only where its column has a term" {
+  rate = each(F64.nan(), F64.infinity())
+  found = hessian_product((edit m, xs) => m.mul(xs[0], xs[1]), [2.0, 3.0], [rate, 5.0])
+  expect are_right(found.product, [5.0, F64.nan()])
+}
