@@ -2,6 +2,26 @@
 
 part of autodiff
 
+// `rows[i][j]` is the second derivative with respect to inputs i and j.
+pub data Hessian { value: F64, slopes: List<F64>, rows: List<List<F64>> }
+
+// Calls f once, and then takes about as long as `hessian_product` for each input.
+pub fn hessian<E>(f: fn(edit CurvedTape, [Variable]) -> Variable fails E, at: [F64]) -> Hessian
+    fails E {
+  run = recorded(f, at)
+  var rows = List<List<F64>>()
+  for i in 0..at.size {
+    var row = run.product(List.filled_by(at.size, j => if j == i { 1.0 } else { 0.0 }))
+
+    // An entry and its mirror image may be rounded differently, so the earlier one is used for
+    // both.
+    for j, earlier in rows { row[j] = earlier[i] }
+    rows.push(row)
+  }
+
+  Hessian { value: run.value, slopes: run.slopes, rows }
+}
+
 // `product[i]` is row i of the Hessian times the direction.
 pub data HessianProduct { value: F64, slopes: List<F64>, product: List<F64> }
 

@@ -1,4 +1,6 @@
-import autodiff { Gradient, Mode, forward_jacobian, gradient }
+import autodiff {
+  CurvedTape, Gradient, Mode, Variable, forward_jacobian, gradient, hessian, hessian_product,
+}
 import runtime
 import sim
 import tasks
@@ -53,4 +55,14 @@ pub fn differentiate(operation: Operation, a: F64, b: F64 = 0.0) -> Gradient {
   forward = forward_jacobian((edit m, xs) => [apply(edit m, operation, xs[0], xs[1])], [a, b])
   expect is_same(forward.values[0], backward.value) and are_same(forward.rows[0], backward.slopes)
   backward
+}
+
+// Checks a Hessian's entries, which are given row after row, and the product for each column.
+pub fn expect_hessian(f: fn(edit CurvedTape, [Variable]) -> Variable, at: [F64], entries: [F64]) {
+  rows = hessian(f, at).rows
+  expect rows.size == at.size and are_right(rows.flat_map(row => row), entries)
+  for i, row in rows {
+    direction = List.filled_by(at.size, j => if j == i { 1.0 } else { 0.0 })
+    expect are_right(hessian_product(f, at, direction).product, row)
+  }
 }
