@@ -13,6 +13,7 @@ must only panic explicitly
 import splitmix
 import ./chain_rule { Edge }
 import ./wide { Wide }
+import ./wide_partials { Rule }
 
 // What every mode's numbers have in common.
 pub trait Scalar {
@@ -39,8 +40,8 @@ pub trait Mode {
   primitive(edit self, value: F64, partials: [(Self.Number, F64)]) -> Self.Number uses nothing
     claim identical(result.value(), value)
 
-  // A primitive whose second partials are known. Only a mode that needs them, or that hands its
-  // calls on to one, has to define this.
+  // A primitive that has second partials. A mode of your own only needs to define this if it wraps
+  // another, to hand the call on. It's inline so that the other modes never work them out.
   inline primitive_with_curvature(
     edit self,
     value: F64,
@@ -54,7 +55,10 @@ pub trait Mode {
 }
 
 // What a primitive says about its second partials.
-pub type Curvature = unknown | pairs([(Int, Int, F64)])
+pub type Curvature { second_partials: SecondPartials }
+
+// A built-in function whose partials may not fit in an F64 gives a rule for them.
+type SecondPartials = unknown | pairs([(Int, Int, F64)]) | by_rule(Rule)
 
 // Applies an operation of your own that has second derivatives. Each of `second_partials` has the
 // positions of two operands in `partials`, and the second partial with respect to those. Give a
@@ -67,7 +71,7 @@ pub inline fn Mode.curved_primitive(
   partials: [(Self.Number, F64)],
   second_partials: [(Int, Int, F64)],
 ) -> Self.Number {
-  @primitive_with_curvature(value, partials, :pairs(second_partials))
+  @primitive_with_curvature(value, partials, Curvature { second_partials: :pairs(second_partials) })
 }
 
 F64 is Scalar {

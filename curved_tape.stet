@@ -19,7 +19,7 @@ pub CurvedTape is Mode {
   fn constant(self, value: F64) -> Variable { @tape.constant(value) }
 
   fn primitive(edit self, value: F64, partials: [(Variable, F64)]) -> Variable {
-    @primitive_with_curvature(value, partials, :unknown)
+    @primitive_with_curvature(value, partials, Curvature { second_partials: :unknown })
   }
 
   fn primitive_with_curvature(
@@ -28,12 +28,12 @@ pub CurvedTape is Mode {
     partials: [(Variable, F64)],
     curvature: Curvature,
   ) -> Variable {
-    if curvature is :pairs(pairs) { check_pairs(pairs, partials.size) }
+    if curvature.second_partials is :pairs(pairs) { check_pairs(pairs, partials.size) }
     output = @tape.primitive(value, partials)
     target = output.position else return output
 
     // A step that's outside its domain has no second partials, even if it's a sum.
-    match if value.is_nan() { :unknown } else { curvature } {
+    match if value.is_nan() { :unknown } else { curvature.second_partials } {
       :unknown => for (x, partial) in partials {
         @link(target, x, wide.of(partial_within_domain(value, partial)))
 
@@ -48,6 +48,11 @@ pub CurvedTape is Mode {
             @bend(target, partials[j].0, partials[i].0, wide.of(partial))
           }
         }
+      }
+      :by_rule(rule) => match partials {
+        [(a, _)] => @follow(rule, target, a, @constant(0.0))
+        [(a, _), (b, _)] => @follow(rule, target, a, b)
+        else => panic("a built-in function has one or two operands")
       }
     }
 
@@ -65,6 +70,18 @@ fn check_pairs(pairs: [(Int, Int, F64)], operands: Size) {
   // Most steps have one pair at most, and shouldn't pay for a Set.
   if pairs.size > 1 and Set.of(pairs.map(((i, j, _)) => (min(i, j), max(i, j)))).size < pairs.size {
     panic("a primitive gives a pair of its operands twice")
+  }
+}
+
+fn CurvedTape.follow(edit self, rule: Rule, target: Size, a: Variable, b: Variable) {
+  found = rule.partials()
+  @link(target, a, found.by_a)
+  @link(target, b, found.by_b)
+  if found.by_aa is some(partial) { @bend(target, a, a, partial) }
+  if found.by_bb is some(partial) { @bend(target, b, b, partial) }
+  if found.by_ab is some(partial) {
+    @bend(target, a, b, partial)
+    @bend(target, b, a, partial)
   }
 }
 

@@ -2,6 +2,16 @@
 
 part of autodiff
 
+// A primitive whose partials, for second derivatives, are in wide_partials.stet.
+inline fn Mode.by_rule(
+  edit self,
+  value: F64,
+  partials: [(Self.Number, F64)],
+  rule: Rule,
+) -> Self.Number {
+  @primitive_with_curvature(value, partials, Curvature { second_partials: :by_rule(rule) })
+}
+
 pub fn Mode.add(edit self, a: Self.Number, b: Self.Number) -> Self.Number {
   @curved_primitive(a.value() + b.value(), [(a, 1.0), (b, 1.0)], [])
 }
@@ -18,7 +28,7 @@ pub fn Mode.div(edit self, a: Self.Number, b: Self.Number) -> Self.Number {
   // The textbook's -a / b² would overflow or underflow long before the slope itself does.
   quotient = a.value() / b.value()
   by_b = @split_if_extreme(b, -1.0, quotient, -quotient / b.value())
-  @primitive(quotient, [(a, 1.0 / b.value()), by_b])
+  @by_rule(quotient, [(a, 1.0 / b.value()), by_b], :quotient(a.value(), b.value()))
 }
 
 pub fn Mode.neg(edit self, x: Self.Number) -> Self.Number {
@@ -36,7 +46,7 @@ pub fn Mode.scale(edit self, x: Self.Number, factor: F64) -> Self.Number {
 }
 
 pub fn Mode.square(edit self, x: Self.Number) -> Self.Number {
-  @curved_primitive(x.value() * x.value(), [(x, 2.0 * x.value())], [(0, 0, 2.0)])
+  @by_rule(x.value() * x.value(), [(x, 2.0 * x.value())], :square(x.value()))
 }
 
 // Adds the terms from first to last. The sum of none is 0.
@@ -50,7 +60,7 @@ pub fn Mode.sum(edit self, terms: [Self.Number]) -> Self.Number {
 
 pub fn Mode.sqrt(edit self, x: Self.Number) -> Self.Number {
   root = x.value().sqrt()
-  @primitive(root, [(x, 0.5 / root)])
+  @by_rule(root, [(x, 0.5 / root)], :square_root(x.value()))
 }
 
 // Raises x, which may be negative, to a whole power.
@@ -65,7 +75,7 @@ pub fn Mode.powi(edit self, x: Self.Number, exponent: Int) -> Self.Number {
   }
 
   by_x = @split_if_extreme(x, F64(exponent), power, F64(exponent) * one_power_less)
-  @primitive(power, [by_x])
+  @by_rule(power, [by_x], :power(x.value(), F64(exponent), power))
 }
 
 // The base may be negative only if the exponent is a whole number, and a constant.
@@ -76,7 +86,7 @@ pub fn Mode.pow(edit self, base: Self.Number, exponent: Self.Number) -> Self.Num
   // 0 to any positive power is 0, where the formula would give 0 times infinity.
   by_exponent = if x == 0.0 and y > 0.0 { 0.0 } else { power * x.ln() }
   by_base = @split_if_extreme(base, y, power, power_slope(x, y, power))
-  @primitive(power, [by_base, (exponent, by_exponent)])
+  @by_rule(power, [by_base, (exponent, by_exponent)], :power(x, y, power))
 }
 
 // y xʸ⁻¹, where `power` is xʸ.
@@ -100,7 +110,8 @@ fn is_normal(x: F64) -> Bool { x.is_finite() and x.abs() >= F64.smallest_normal(
 const huge = F64(1).ldexp(1000)
 
 // Pairs x with its partial, where the value varies as xʸ. If that's extreme, this applies the first
-// factor, and pairs the result with the second.
+// factor, and pairs the result with the second. Second derivatives need no factors, so to them the
+// first step does nothing.
 inline fn Mode.split_if_extreme(
   edit self,
   x: Self.Number,
@@ -109,7 +120,7 @@ inline fn Mode.split_if_extreme(
   partial: F64,
 ) -> (Self.Number, F64) {
   (first, second) = slope_factors(x.value(), y, value) else return (x, partial)
-  (@primitive(x.value(), [(x, first)]), second)
+  (@by_rule(x.value(), [(x, first)], :identity), second)
 }
 
 // Both factors shrink a slope, or both enlarge it, so the slope between them is in range if those
@@ -135,12 +146,12 @@ pub fn Mode.expm1(edit self, x: Self.Number) -> Self.Number {
 }
 
 pub fn Mode.ln(edit self, x: Self.Number) -> Self.Number {
-  @primitive(x.value().ln(), [(x, 1.0 / x.value())])
+  @by_rule(x.value().ln(), [(x, 1.0 / x.value())], :logarithm(x.value()))
 }
 
 // ln(1 + x), which stays accurate near 0.
 pub fn Mode.log1p(edit self, x: Self.Number) -> Self.Number {
-  @primitive(x.value().log1p(), [(x, 1.0 / (1.0 + x.value()))])
+  @by_rule(x.value().log1p(), [(x, 1.0 / (1.0 + x.value()))], :logarithm(1.0 + x.value()))
 }
 
 // Trigonometry, in radians.
