@@ -137,12 +137,13 @@ inline fn slope_factors(x: F64, y: F64, value: F64) -> (F64, F64)? {
 
 pub fn Mode.exp(edit self, x: Self.Number) -> Self.Number {
   power = x.value().exp()
-  @primitive(power, [(x, power)])
+  @curved_primitive(power, [(x, power)], [(0, 0, power)])
 }
 
 // exp(x) - 1, which stays accurate near 0.
 pub fn Mode.expm1(edit self, x: Self.Number) -> Self.Number {
-  @primitive(x.value().expm1(), [(x, x.value().exp())])
+  power = x.value().exp()
+  @curved_primitive(x.value().expm1(), [(x, power)], [(0, 0, power)])
 }
 
 pub fn Mode.ln(edit self, x: Self.Number) -> Self.Number {
@@ -157,31 +158,37 @@ pub fn Mode.log1p(edit self, x: Self.Number) -> Self.Number {
 // Trigonometry, in radians.
 
 pub fn Mode.sin(edit self, x: Self.Number) -> Self.Number {
-  @primitive(x.value().sin(), [(x, x.value().cos())])
+  sine = x.value().sin()
+  @curved_primitive(sine, [(x, x.value().cos())], [(0, 0, -sine)])
 }
 
 pub fn Mode.cos(edit self, x: Self.Number) -> Self.Number {
-  @primitive(x.value().cos(), [(x, -x.value().sin())])
+  cosine = x.value().cos()
+  @curved_primitive(cosine, [(x, -x.value().sin())], [(0, 0, -cosine)])
 }
 
 pub fn Mode.tan(edit self, x: Self.Number) -> Self.Number {
   tangent = x.value().tan()
-  @primitive(tangent, [(x, 1.0 + tangent * tangent)])
+  slope = 1.0 + tangent * tangent
+  @curved_primitive(tangent, [(x, slope)], [(0, 0, 2.0 * tangent * slope)])
 }
 
 pub fn Mode.asin(edit self, x: Self.Number) -> Self.Number {
-  @primitive(x.value().asin(), [(x, asin_slope(x.value()))])
+  (angle, slope) = (x.value().asin(), asin_slope(x.value()))
+  @curved_primitive(angle, [(x, slope)], [(0, 0, x.value() * slope.powi(3))])
 }
 
 pub fn Mode.acos(edit self, x: Self.Number) -> Self.Number {
-  @primitive(x.value().acos(), [(x, -asin_slope(x.value()))])
+  (angle, slope) = (x.value().acos(), -asin_slope(x.value()))
+  @curved_primitive(angle, [(x, slope)], [(0, 0, x.value() * slope.powi(3))])
 }
 
 // 1 - x² is factored, since it would lose digits near 1 and -1.
 fn asin_slope(x: F64) -> F64 { 1.0 / ((1.0 - x) * (1.0 + x)).sqrt() }
 
 pub fn Mode.atan(edit self, x: Self.Number) -> Self.Number {
-  @primitive(x.value().atan(), [(x, 1.0 / (1.0 + x.value() * x.value()))])
+  (angle, slope) = (x.value().atan(), 1.0 / (1.0 + x.value() * x.value()))
+  @curved_primitive(angle, [(x, slope)], [(0, 0, -2.0 * (x.value() * slope) * slope)])
 }
 
 // The angle of the point (x, y), from -pi to pi.
@@ -191,28 +198,46 @@ pub fn Mode.atan2(edit self, y: Self.Number, x: Self.Number) -> Self.Number {
   // Dividing twice avoids the radius's square, which could overflow or underflow.
   by_y = x.value() * factor / radius / radius * factor
   by_x = -y.value() * factor / radius / radius * factor
-  @primitive(y.value().atan2(x.value()), [(y, by_y), (x, by_x)])
+
+  // The mixed partial, (y² - x²) / radius⁴, is factored, since it would lose digits on a diagonal.
+  by_difference = (y.value() - x.value()) * factor / radius / radius * factor
+  by_sum = (y.value() + x.value()) * factor / radius / radius * factor
+  by_yy = 2.0 * by_y * by_x
+  @curved_primitive(
+    y.value().atan2(x.value()),
+    [(y, by_y), (x, by_x)],
+    [(0, 0, by_yy), (0, 1, by_difference * by_sum), (1, 1, -by_yy)],
+  )
 }
 
 pub fn Mode.sinh(edit self, x: Self.Number) -> Self.Number {
-  @primitive(x.value().sinh(), [(x, x.value().cosh())])
+  sinh = x.value().sinh()
+  @curved_primitive(sinh, [(x, x.value().cosh())], [(0, 0, sinh)])
 }
 
 pub fn Mode.cosh(edit self, x: Self.Number) -> Self.Number {
-  @primitive(x.value().cosh(), [(x, x.value().sinh())])
+  cosh = x.value().cosh()
+  @curved_primitive(cosh, [(x, x.value().sinh())], [(0, 0, cosh)])
 }
 
 pub fn Mode.tanh(edit self, x: Self.Number) -> Self.Number {
   // The textbook's 1 - tanh² would round to 0 beyond about 19.
   sech = 1.0 / x.value().cosh()
-  @primitive(x.value().tanh(), [(x, sech * sech)])
+  tanh = x.value().tanh()
+  @curved_primitive(tanh, [(x, sech * sech)], [(0, 0, -2.0 * tanh * sech * sech)])
 }
 
 // Functions with a kink.
 
-// The slope at 0 is 0, so that a search for a minimum can rest there.
+// The slope at 0 is 0, so that a search for a minimum can rest there. It has no second partial at
+// 0, and is linear everywhere else.
 pub fn Mode.abs(edit self, x: Self.Number) -> Self.Number {
-  @primitive(x.value().abs(), [(x, x.value().sign())])
+  at_kink = [(0, 0, F64.nan())]
+  @curved_primitive(
+    x.value().abs(),
+    [(x, x.value().sign())],
+    if x.value() == 0.0 { at_kink[..] } else { [] },
+  )
 }
 
 // The distance of the point (x, y) from the origin. As with abs, its slopes at the origin are 0.
@@ -225,7 +250,13 @@ pub fn Mode.hypot(edit self, x: Self.Number, y: Self.Number) -> Self.Number {
     (x.value() * factor / scaled, y.value() * factor / scaled)
   }
 
-  @primitive(radius, [(x, by_x), (y, by_y)])
+  // At the origin these are 0 / 0, so it has no second partials.
+  (x_turn, y_turn) = (by_x / radius, by_y / radius)
+  @curved_primitive(
+    radius,
+    [(x, by_x), (y, by_y)],
+    [(0, 0, by_y * y_turn), (0, 1, -by_x * y_turn), (1, 1, by_x * x_turn)],
+  )
 }
 
 // A radius that has overflowed, or is too small to have all its digits, is no good to divide by.

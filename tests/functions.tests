@@ -1,6 +1,6 @@
-import autodiff { Mode, derivative, forward_jacobian, gradient }
+import autodiff { Mode, derivative, forward_jacobian, gradient, hessian }
 import ./helpers { differentiate, is_close }
-import ./operations { Operation, plain_value }
+import ./operations { Operation, apply, plain_value }
 
 // Estimates a slope from values alone, so it shares no formula with the package.
 fn measured_slope(f: fn(F64) -> F64, x: F64) -> F64 {
@@ -27,6 +27,21 @@ test "each built-in function has F64's value, and the slopes that its values sho
   }
 
   expect points_in_domain >= 9
+}
+
+test "each built-in function has the second derivatives that its slopes show" {
+  operation = each(Operation.all)
+  for a in [-2.3, -0.6, 0.2, 0.7, 1.9] {
+    for b in [-1.7, 0.4, 3.1] {
+      if plain_value(operation, a, b).is_nan() { continue }
+      for i, row in hessian((edit m, xs) => apply(edit m, operation, xs[0], xs[1]), [a, b]).rows {
+        by_a = measured_slope(x => differentiate(operation, x, b).slopes[i], a)
+        by_b = measured_slope(x => differentiate(operation, a, x).slopes[i], b)
+        expect row[0].is_near(by_a, 1e-10 * (1.0 + by_a.abs()))
+        expect row[1].is_near(by_b, 1e-10 * (1.0 + by_b.abs()))
+      }
+    }
+  }
 }
 
 test "a whole power has the slope that its values show, for each exponent" {

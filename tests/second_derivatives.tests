@@ -2,6 +2,7 @@
 
 import autodiff { Mode, hessian }
 import ./helpers { are_right, expect_hessian, is_right }
+import ./operations { Operation, apply }
 
 const nan = F64.nan()
 
@@ -71,4 +72,46 @@ test "a sum whose value is NaN has no second derivatives, and unused work spoils
   at = [-1.0, 3.0]
   expect_hessian((edit m, xs) => m.add(m.ln(xs[0]), m.square(xs[1])), at, [nan, nan, nan, nan])
   expect_hessian((edit m, xs) => [m.ln(xs[0]), m.square(xs[1])][1], at, [0.0, 0.0, 0.0, 2.0])
+}
+
+test "abs has none at 0, and hypot has none at the origin" {
+  expect_hessian((edit m, xs) => m.square(m.abs(xs[0])), [-3.0], [2.0])
+  expect_hessian((edit m, xs) => m.square(m.abs(xs[0])), [each(0.0, -0.0)], [nan])
+  expect_hessian((edit m, xs) => m.hypot(xs[0], xs[1]), [3.0, 4.0], [0.128, -0.096, -0.096, 0.072])
+  expect_hessian((edit m, xs) => m.hypot(xs[0], xs[1]), [0.0, 0.0], [nan, nan, nan, nan])
+}
+
+test "a tie follows the first operand" {
+  operation = each(Operation.min, :max)
+  expect_hessian(
+    (edit m, xs) => m.square(apply(edit m, operation, xs[0], m.constant(0.0))),
+    [0.0],
+    [2.0],
+  )
+  expect_hessian(
+    (edit m, xs) => m.square(apply(edit m, operation, m.constant(0.0), xs[0])),
+    [0.0],
+    [0.0],
+  )
+}
+
+// The long numbers were worked out to 60 digits, and then rounded.
+test "second derivatives stay accurate where the textbook's formula doesn't" {
+  (operation, at, entries) = each(
+    (Operation.tanh, [30.0, 0.0], [-7.005208610157216e-26, 0.0, 0.0, 0.0]),
+    (:expm1, [-50.0, 0.0], [1.9287498479639178e-22, 0.0, 0.0, 0.0]),
+    (:asin, [0.999999999, 0.0], [11180340359006.29, 0.0, 0.0, 0.0]),
+    (:atan, [1e100, 0.0], [-2e-300, 0.0, 0.0, 0.0]),
+    (:atan2, [3e100, 4e100], [-3.84e-202, -1.12e-202, -1.12e-202, 3.84e-202]),
+    (
+      :atan2,
+      [1.000000001, 1.0],
+      [-0.49999999949999996, 5.000000406201854e-10, 5.000000406201854e-10, 0.49999999949999996],
+    ),
+    (:hypot, [3e200, 4e200], [1.28e-201, -9.6e-202, -9.6e-202, 7.2e-202]),
+    (:hypot, [3e-200, 4e-200], [1.28e199, -9.6e198, -9.6e198, 7.2e198]),
+    (:hypot, [1.0, 1e-10], [1e-20, -1e-10, -1e-10, 1.0]),
+  )
+
+  expect_hessian((edit m, xs) => apply(edit m, operation, xs[0], xs[1]), at, entries)
 }
