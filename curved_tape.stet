@@ -31,6 +31,7 @@ pub CurvedTape is Mode {
     if curvature.second_partials is :pairs(pairs) { check_pairs(pairs, partials.size) }
     output = @tape.primitive(value, partials)
     target = output.position else return output
+    (links_before, bends_before) = (@links.size, @bends.size)
 
     // A step that's outside its domain has no second partials, even if it's a sum.
     match if value.is_nan() { :unknown } else { curvature.second_partials } {
@@ -56,8 +57,25 @@ pub CurvedTape is Mode {
       }
     }
 
-    output
+    // Two numbers that have the same history have to have the same second derivatives too.
+    var history = output.history
+    for link in @links[links_before..] {
+      history = with_partial(history, link.operand, link.partial)
+    }
+
+    for bend in @bends[bends_before..] {
+      history =
+        extended(with_partial(history, bend.operand, bend.partial), u64(bend.along), output.history)
+    }
+
+    @tape.histories[target] = history
+    Variable { ..output, history }
   }
+}
+
+fn with_partial(history: History, operand: Size, partial: Wide) -> History {
+  place = extended(0, u64(operand), splitmix.mix(u64.wrap(partial.exponent)))
+  extended(history, partial.fraction.bits(), place)
 }
 
 fn check_pairs(pairs: [(Int, Int, F64)], operands: Size) {

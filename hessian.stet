@@ -43,7 +43,7 @@ type Recording { curved: CurvedTape, value: F64, slopes: List<F64>, adjoints: Li
 fn recorded<E>(f: fn(edit CurvedTape, [Variable]) -> Variable fails E, at: [F64]) -> Recording
     fails E {
   with_mark_at(at, mark => {
-    var tape = Tape.marked(mark)
+    var tape = Tape.marked(mark_for_curvature(mark))
     inputs = tape.inputs(at)
     var curved = CurvedTape { tape, links: [], bends: [] }
     output = f(edit curved, inputs)

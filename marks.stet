@@ -26,6 +26,9 @@ fn with_mark_at<R: Owned, E>(at: [F64], f: fn(Mark) -> R fails E) -> R fails E {
 
 fn mark_of_column(call: Mark, column: Size) -> Mark { call +% (u64(column) <<% 8) }
 
+// A gradient's numbers have no second partials, so even at the same point, its mark is another.
+fn mark_for_curvature(call: Mark) -> Mark { call ^ (1 << 63) }
+
 // It's a sum, so that no coordinate has to wait for the one before it.
 fn hash_of_point(at: [F64]) -> u64 {
   var hash: u64 = 0, salt: u64 = 0
