@@ -1,9 +1,12 @@
-// Compares both modes with the chain rule as it's worked by hand, on random programs.
+// Compares both modes, and second derivatives, with the chain rule as it's worked by hand, on
+// random programs.
 
-import autodiff { Jacobian, evaluate, forward_jacobian, reverse_jacobian }
+import autodiff {
+  Jacobian, evaluate, forward_jacobian, gradient, hessian, hessian_product, reverse_jacobian,
+}
 import random
-import ./helpers { are_same, differentiate, is_same }
-import ./operations { Operation, plain_value }
+import ./helpers { are_identical, are_same, differentiate, is_same }
+import ./operations { Operation, apply, plain_value }
 import ./programs { Step, run }
 
 // A table of derivatives, with the README's choices at kinks. Each entry pairs an operand's
@@ -54,7 +57,7 @@ fn plain_step(step: Step, values: [F64]) -> F64 {
     :constant(value) => value
     :built_in(operation, a, b) => plain_value(operation, values[a], values[b])
     :branch(test, a, b) => if values[test] > 0.0 { values[a] } else { values[b] }
-    :custom(a, b, c) => values[a] * values[b] + values[c]
+    :custom(a, b, c) | :curved(a, b, c) => values[a] * values[b] + values[c]
   }
 }
 
@@ -72,7 +75,7 @@ fn Worked.push(edit self, step: Step) {
     :constant(_) => []
     :built_in(operation, a, b) => textbook_partials(operation, a, b, @values)
     :branch(test, a, b) => [(if @values[test] > 0.0 { a } else { b }, 1.0)]
-    :custom(a, b, c) => [(a, @values[b]), (b, @values[a]), (c, 1.0)]
+    :custom(a, b, c) | :curved(a, b, c) => [(a, @values[b]), (b, @values[a]), (c, 1.0)]
   }
 
   // A branch only picks a number, so it has no domain to be outside of.
@@ -102,7 +105,7 @@ fn random_step(edit rng: random.Rng, numbers: Size) -> Step {
   match rng.below(10) {
     0 => :constant(random_number(edit rng))
     1 => :branch(c, a, b)
-    2 => :custom(a, b, c)
+    2 => if rng.below(2) == 0 { :custom(a, b, c) } else { :curved(a, b, c) }
     else => :built_in(Operation.all[rng.below(Operation.all.size)], a, b)
   }
 }
@@ -153,5 +156,139 @@ test "both modes match the chain rule, and are NaN just where it has no answer" 
 test "the modes agree on each operation, for any floats at all" (a: F64, b: F64) {
   for operation in Operation.all {
     expect is_same(differentiate(operation, a, b).value, plain_value(operation, a, b))
+  }
+}
+
+// The terms of a step's second partials. Each has the positions of two operands, in order.
+type SecondPartials = List<(Size, Size, F64)>
+
+fn mixed(i: Size, j: Size, terms: [F64]) -> SecondPartials {
+  terms.flat_map(term => [(i, j, term), (j, i, term)])
+}
+
+// A table of second derivatives, with the choices of README.md and NOTES.md.
+fn textbook_second_partials(
+  operation: Operation,
+  i: Size,
+  j: Size,
+  values: [F64],
+) -> SecondPartials {
+  (a, b) = (values[i], values[j])
+  squared = a * a + b * b
+  match operation {
+    :add | :sub | :neg | :offset | :scale | :min | :max => []
+    :mul => mixed(i, j, [1.0])
+    :div => mixed(i, j, [-1.0 / (b * b)]) + [(j, j, 2.0 * a / (b * b * b))]
+    :square => [(i, i, 2.0)]
+    :sqrt => [(i, i, -0.25 * a.pow(-1.5))]
+    :cube => [(i, i, 6.0 * a)]
+    :inverse_square => [(i, i, 6.0 / (a * a * a * a))]
+    :pow => {
+      by_aa = if b == 0.0 or b == 1.0 { 0.0 } else { b * (b - 1.0) * a.pow(b - 2.0) }
+      by_ab = if a == 0.0 and b > 1.0 { 0.0 } else { b * a.pow(b - 1.0) * a.ln() }
+      by_bb = if a == 0.0 and b > 0.0 { 0.0 } else { a.pow(b) * a.ln() * a.ln() }
+      mixed(i, j, [a.pow(b - 1.0), by_ab]) + [(i, i, by_aa), (j, j, by_bb)]
+    }
+    :exp | :expm1 => [(i, i, a.exp())]
+    :ln => [(i, i, -1.0 / (a * a))]
+    :log1p => [(i, i, -(a + 1.0).powi(-2))]
+    :sin => [(i, i, -a.sin())]
+    :cos => [(i, i, -a.cos())]
+    :tan => [(i, i, 2.0 * a.sin() / a.cos().powi(3))]
+    :asin => [(i, i, a * a.mul_add(-a, 1.0).pow(-1.5))]
+    :acos => [(i, i, -a * a.mul_add(-a, 1.0).pow(-1.5))]
+    :atan => [(i, i, -2.0 * a / (a * a + 1.0).powi(2))]
+    :atan2 => mixed(i, j, [a * a / squared.powi(2), -b * b / squared.powi(2)])
+      + [(i, i, -2.0 * a * b / squared.powi(2)), (j, j, 2.0 * a * b / squared.powi(2))]
+    :hypot => mixed(i, j, [-a * b / squared.pow(1.5)])
+      + [(i, i, b * b / squared.pow(1.5)), (j, j, a * a / squared.pow(1.5))]
+    :sinh => [(i, i, a.sinh())]
+    :cosh => [(i, i, a.cosh())]
+    :tanh => [(i, i, -2.0 * a.tanh() / a.cosh().powi(2))]
+    :abs => if a == 0.0 { [(i, i, F64.nan())] } else { [] }
+  }
+}
+
+fn Worked.second_partials(self, number: Size) -> SecondPartials {
+  operands = @partials[number].map(((at, _)) => at)
+  unknown = operands.flat_map(i => operands.map(j => (i, j, F64.nan())))
+  match @program[number - @inputs.size] {
+    :constant(_) | :branch(_, _, _) => []
+    :custom(_, _, _) => unknown
+    :curved(_, _, _) | :built_in(_, _, _) if @values[number].is_nan() => unknown
+    :curved(a, b, _) => mixed(a, b, [1.0])
+    :built_in(operation, a, b) => textbook_second_partials(operation, a, b, @values)
+  }
+}
+
+// A sum, and the sum of its terms' sizes, which rounding is relative to.
+data Total { sum: F64 = 0.0, size: F64 = 0.0 }
+
+fn Total.matches(self, found: F64) -> Bool {
+  if @size.is_finite() { found.is_near(@sum, 1e-13 * @size) } else { found.is_nan() }
+}
+
+// The chain rule has a term for each second partial, each path to its operands from inputs i and j,
+// and each path from its step to the output.
+fn Worked.second_derivative(self, i: Size, j: Size, output: Size) -> Total {
+  var total = Total {}
+  for number in @inputs.size..=output {
+    for (a, b, partial) in @second_partials(number) {
+      paths = [@path_products(i, a), @path_products(j, b), @path_products(number, output)]
+      if paths.any(products => products.is_empty()) { continue }
+      var term = partial, size = partial.abs()
+      for products in paths {
+        term *= products.sum()
+        size *= products.sum(product => product.abs())
+      }
+
+      total = Total { sum: total.sum + term, size: total.size + size }
+    }
+  }
+
+  has_slope = @path_products(i, output).all(product => product.is_finite())
+  if i == j and not has_slope { Total { size: F64.nan() } } else { total }
+}
+
+fn expect_second_chain_rule(worked: Worked, output: Size, direction: [F64]) {
+  (program, at) = (worked.program, worked.inputs)
+  found = hessian((edit m, xs) => run(edit m, program, xs)[output], at)
+  along = hessian_product((edit m, xs) => run(edit m, program, xs)[output], at, direction)
+  first = gradient((edit m, xs) => run(edit m, program, xs)[output], at)
+  expect are_identical([found.value] + found.slopes, [first.value] + first.slopes)
+  expect are_identical([along.value] + along.slopes, [first.value] + first.slopes)
+
+  for i in 0..at.size {
+    var product = Total {}
+    for j, rate in direction {
+      entry = worked.second_derivative(i, j, output)
+      expect entry.matches(found.rows[i][j]) and is_same(found.rows[i][j], found.rows[j][i])
+      if rate == 0.0 { continue }
+      product.sum += entry.sum * rate
+      product.size += entry.size * rate.abs()
+    }
+
+    expect product.matches(along.product[i])
+  }
+}
+
+test "Hessians and products match the chain rule, and are NaN just where it has no answer" (
+  seed: u32,
+) {
+  var rng = random.new(seed)
+  for _ in 0..10 {
+    worked = random_program(edit rng)
+    for output in 0..worked.values.size {
+      expect_second_chain_rule(worked, output, worked.inputs.map(_ => random_number(edit rng)))
+    }
+  }
+}
+
+test "a Hessian has a gradient's value and slopes, for any floats at all" (a: F64, b: F64) {
+  for operation in Operation.all {
+    first = gradient((edit m, xs) => apply(edit m, operation, xs[0], xs[1]), [a, b])
+    found = hessian((edit m, xs) => apply(edit m, operation, xs[0], xs[1]), [a, b])
+    expect are_identical([found.value] + found.slopes, [first.value] + first.slopes)
+    expect found.rows.all(row => row.all(entry => entry.is_finite() or entry.is_nan()))
   }
 }

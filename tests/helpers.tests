@@ -35,6 +35,11 @@ pub fn are_same(xs: [F64], ys: [F64]) -> Bool {
   xs.size == ys.size and every i in 0..xs.size { is_same(xs[i], ys[i]) }
 }
 
+// Whether they're the same to the last bit, so that 0 differs from -0.
+pub fn are_identical(xs: [F64], ys: [F64]) -> Bool {
+  xs.map(x => x.bits()) == ys.map(y => y.bits())
+}
+
 // Whether two numbers differ by no more than a few roundings.
 pub fn is_close(found: F64, expected: F64) -> Bool {
   found.is_near(expected, 4.0 * F64.epsilon() * expected.abs())

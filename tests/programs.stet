@@ -5,12 +5,14 @@ import ../autodiff { Mode, Scalar }
 import ./operations { Operation, apply, plain_value }
 
 // Each Size is the position of an earlier number. `branch` gives its second if its first is
-// positive, and otherwise its third. `custom` is a user's primitive, a * b + c.
+// positive, and otherwise its third. `custom` is a user's primitive, a * b + c, and `curved` is the
+// same with its second partials.
 pub type Step =
   | constant(F64)
   | built_in(Operation, Size, Size)
   | branch(Size, Size, Size)
   | custom(Size, Size, Size)
+  | curved(Size, Size, Size)
 
 pub fn run<M: Mode>(edit m: M, program: [Step], inputs: [M.Number]) -> List<M.Number> {
   claim identical(values_of(result), plain_run(program, values_of(inputs)))
@@ -32,6 +34,11 @@ fn run_step<M: Mode>(edit m: M, step: Step, numbers: [M.Number]) -> M.Number {
       (x, y, z) = (numbers[a].value(), numbers[b].value(), numbers[c].value())
       m.primitive(x * y + z, [(numbers[a], y), (numbers[b], x), (numbers[c], 1.0)])
     }
+    :curved(a, b, c) => {
+      (x, y, z) = (numbers[a].value(), numbers[b].value(), numbers[c].value())
+      partials = [(numbers[a], y), (numbers[b], x), (numbers[c], 1.0)]
+      m.curved_primitive(x * y + z, partials, [(0, 1, 1.0)])
+    }
   }
 }
 
@@ -41,7 +48,7 @@ spec fn step_value(step: Step, values: [F64]) -> F64 {
     :constant(value) => value
     :built_in(operation, a, b) => plain_value(operation, at(values, a), at(values, b))
     :branch(test, a, b) => if at(values, test) > 0.0 { at(values, a) } else { at(values, b) }
-    :custom(a, b, c) => at(values, a) * at(values, b) + at(values, c)
+    :custom(a, b, c) | :curved(a, b, c) => at(values, a) * at(values, b) + at(values, c)
   }
 }
 
