@@ -1,6 +1,7 @@
-// Times a reverse gradient against one plain evaluation, as the number of inputs grows.
+// Times a reverse gradient and a Hessian's product against one plain evaluation, as the number of
+// inputs grows.
 
-import autodiff { Mode, evaluate, gradient }
+import autodiff { Mode, evaluate, gradient, hessian_product }
 import extra/timing
 import ./rosenbrock { rosenbrock }
 
@@ -32,16 +33,19 @@ fn main() {
   options = timing.Options { rounds: 10 }
   for size in [100, 10_000, 1_000_000] {
     points = timing.inputs([List.filled_by(size, i => F64(i % 7) / 7.0)])
+    direction = List.filled(size, 1.0)
     cheap = timing.run(options, (edit bench) => {
       bench.time("by hand", points, at => rosenbrock_by_hand(at))
       bench.time("evaluate", points, at => evaluate(rosenbrock, at))
       bench.time("gradient", points, at => gradient(rosenbrock, at))
+      bench.time("product", points, at => hessian_product(rosenbrock, at, direction))
     })
 
     costly = timing.run(options, (edit bench) => {
       bench.time("by hand", points, at => waves_by_hand(at))
       bench.time("evaluate", points, at => evaluate(waves, at))
       bench.time("gradient", points, at => gradient(waves, at))
+      bench.time("product", points, at => hessian_product(waves, at, direction))
     })
 
     Console.print("Rosenbrock, {size} inputs\n{cheap.comparison_text("evaluate")}")

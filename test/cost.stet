@@ -1,8 +1,8 @@
-// Times a gradient, since the claims only count its sweeps and their steps. Each time is the best
-// of many, and is compared with another from the same run, so a slow or busy machine doesn't
-// matter.
+// Times a gradient and a Hessian's product, since the claims only count sweeps and their steps.
+// Each time is the best of many, and is compared with another from the same run, so a slow or busy
+// machine doesn't matter.
 
-import autodiff { Mode, Tape, evaluate, gradient }
+import autodiff { Mode, Tape, evaluate, gradient, hessian_product }
 import extra/timing
 
 data TooSlow { what: Text, ratio: F64 }
@@ -51,6 +51,13 @@ fn main() {
     })
 
     check_ratio("the same through extreme quotients", far, 20.0)
+
+    curved = timing.run(options, (edit bench) => {
+      bench.time("evaluate", far_points, xs => evaluate(far_logistics, xs))
+      bench.time("product", far_points, xs => hessian_product(far_logistics, xs, xs))
+    })
+
+    check_ratio("evaluations for a product through those", curved, 100.0)
 
     var tape = Tape()
     inputs = tape.inputs(at)

@@ -1,7 +1,10 @@
 // Runs each mode at a size where a cost that's quadratic in the tape, or a sweep that recursed,
 // would never finish. All the arithmetic here is exact, so the answers have to be too.
 
-import autodiff { Mode, derivative, evaluate, forward_jacobian, gradient, reverse_jacobian }
+import autodiff {
+  Mode, Scalar, derivative, evaluate, forward_jacobian, gradient, hessian, hessian_product,
+  reverse_jacobian,
+}
 import ../bench/rosenbrock { rosenbrock }
 
 data Wrong { what: Text }
@@ -63,9 +66,63 @@ fn check_a_large_jacobian() {
   if reverse_jacobian(running_squares, xs).rows != rows { fail Wrong { what: "reverse Jacobian" } }
 }
 
+// The sum of the squares of the differences between neighbors.
+fn roughness<M: Mode>(edit m: M, xs: [M.Number]) -> M.Number {
+  var total = m.constant(0.0)
+  for i in 1..xs.size { total = m.add(total, m.square(m.sub(xs[i], xs[i - 1]))) }
+  total
+}
+
+fn check_a_product_of_a_million_inputs() {
+  size = 1_000_000
+  start = Clock.monotonic()
+  found = hessian_product(roughness, List.filled(size, 1.0), List.filled_by(size, i => F64(i)))
+  if Clock.monotonic() - start >= 10s { fail Wrong { what: "a long product's time" } }
+  if found.product != [-2.0] + List.filled(size - 2, 0.0) + [2.0] {
+    fail Wrong { what: "a long product" }
+  }
+}
+
+// The same as one primitive, which lists two million pairs or none.
+fn roughness_at_once<M: Mode>(edit m: M, xs: [M.Number], has_pairs: Bool) -> M.Number {
+  plain = gradient(roughness, xs.map(x => x.value()))
+  partials = List.filled_by(xs.size, i => (xs[i], plain.slopes[i]))
+  if not has_pairs { return m.primitive(plain.value, partials) }
+  diagonal = List.filled_by(xs.size, i => (i, i, if 0 < i < xs.size - 1 { 4.0 } else { 2.0 }))
+  m.curved_primitive(
+    plain.value,
+    partials,
+    diagonal + List.filled_by(xs.size - 1, i => (i, i + 1, -2.0)),
+  )
+}
+
+fn check_a_primitive_of_a_million_operands() {
+  (at, direction) = (List.filled(1_000_000, 1.0), List.filled_by(1_000_000, i => F64(i % 7)))
+  known = hessian_product((edit m, xs) => roughness_at_once(edit m, xs, true), at, direction)
+  if known != hessian_product(roughness, at, direction) { fail Wrong { what: "a wide primitive" } }
+  unknown = hessian_product((edit m, xs) => roughness_at_once(edit m, xs, false), at, direction)
+  if not unknown.product.all(x => x.is_nan()) { fail Wrong { what: "unknown second partials" } }
+}
+
+fn check_a_large_hessian() {
+  size = 2000
+  rows = List.filled_by(size, i => List.filled_by(size, j => match (i - j).abs() {
+    0 => if 0 < i < size - 1 { 4.0 } else { 2.0 }
+    1 => -2.0
+    else => 0.0
+  }))
+
+  if hessian(roughness, List.filled(size, 1.0)).rows != rows {
+    fail Wrong { what: "a large Hessian" }
+  }
+}
+
 fn main() {
   check_a_million_inputs()
   check_a_long_chain()
   check_a_chain_of_extreme_quotients()
   check_a_large_jacobian()
+  check_a_product_of_a_million_inputs()
+  check_a_primitive_of_a_million_operands()
+  check_a_large_hessian()
 }
