@@ -12,6 +12,10 @@ type Bend { target: Size, operand: Size, along: Size, partial: Wide }
 
 // The mode that `hessian` and `hessian_product` run a function in.
 pub type CurvedTape { tape: Tape, links: List<WideLink>, bends: List<Bend> }
+  claim every link in @links { max(link.target, link.operand) < @tape.size() }
+  claim every bend in @bends {
+    max(bend.target, max(bend.operand, bend.along)) < @tape.size()
+  }
 
 pub CurvedTape is Mode {
   Number = Variable
@@ -28,6 +32,19 @@ pub CurvedTape is Mode {
     partials: [(Variable, F64)],
     curvature: Curvature,
   ) -> Variable {
+    // Whatever the curvature, the tape gets just what a gradient's would.
+    spec added = chain_rule.edges_to(old @tape.size(), value, as_nodes(partials))
+    claim identical(@tape.edges(), old @tape.edges() + added)
+    claim result.node() == if added.is_empty() { none } else { old @tape.size() }
+    claim @tape.size() == old @tape.size() + if added.is_empty() { 0 } else { 1 }
+    claim every (operand, _) in partials { operand.belongs_to(@tape.mark) }
+    claim result.belongs_to(@tape.mark) and @tape.mark == old @tape.mark
+
+    // A step takes memory for its operands and the pairs that it lists, and not for every pair.
+    spec listed = if curvature.second_partials is :pairs(pairs) { pairs.size } else { 0 }
+    claim @links.size <= old @links.size + partials.size
+    claim @bends.size <= old @bends.size + 2 * (partials.size + listed)
+
     if curvature.second_partials is :pairs(pairs) { check_pairs(pairs, partials.size) }
     output = @tape.primitive(value, partials)
     target = output.position else return output
@@ -92,6 +109,8 @@ fn check_pairs(pairs: [(Int, Int, F64)], operands: Size) {
 }
 
 fn CurvedTape.follow(edit self, rule: Rule, target: Size, a: Variable, b: Variable) {
+  require target < @tape.size()
+
   found = rule.partials()
   @link(target, a, found.by_a)
   @link(target, b, found.by_b)
@@ -105,29 +124,42 @@ fn CurvedTape.follow(edit self, rule: Rule, target: Size, a: Variable, b: Variab
 
 // A constant has no links or bends.
 fn CurvedTape.link(edit self, target: Size, x: Variable, partial: Wide) {
-  operand = x.position else return
+  require target < @tape.size()
+
+  operand = @position_of(x) else return
   @links.push(WideLink { target, operand, partial })
 }
 
 fn CurvedTape.bend(edit self, target: Size, x: Variable, y: Variable, partial: Wide) {
-  operand = x.position else return
-  along = y.position else return
+  require target < @tape.size()
+
+  operand = @position_of(x) else return
+  along = @position_of(y) else return
   @bends.push(Bend { target, operand, along, partial })
 }
+
+fn CurvedTape.position_of(self, x: Variable) -> Size? { x.position_in(@tape.histories, @tape.mark) }
 
 // In these sweeps, as in a Tape's, none is a sum of no terms. It differs from 0, which a missing
 // partial would turn into a NaN.
 
 // Returns the output's slope with respect to each recorded number.
 fn CurvedTape.adjoints(self, output: Variable) -> List<Wide?> {
+  claim result.size == @tape.size() and add_term.calls.size <= @links.size
+
   var adjoints = List<Wide?>.filled(@tape.size(), none)
-  if output.position_in(@tape.histories, @tape.mark) is some(at) { adjoints[at] = wide.one }
+  if @position_of(output) is some(at) { adjoints[at] = wide.one }
   @sweep_back(edit adjoints)
   adjoints
 }
 
 // Returns the rate at which each input's slope changes, as the inputs move in this direction.
 fn CurvedTape.slope_rates(self, adjoints: [Wide?], direction: [F64]) -> List<F64> {
+  require direction.size <= @tape.size() and adjoints.size == @tape.size()
+
+  claim result.size == direction.size and every rate in result { is_reportable(rate) }
+  claim add_term.calls.size <= 2 * @links.size + @bends.size
+
   var rates = List<Wide?>.filled(@tape.size(), none)
   for input, rate in direction {
     if rate != 0.0 { rates[input] = wide.of(rate) }
@@ -149,7 +181,13 @@ fn CurvedTape.slope_rates(self, adjoints: [Wide?], direction: [F64]) -> List<F64
   adjoint_rates[..direction.size].map(rate => finite_or_nan(rate?.narrowed() else 0.0))
 }
 
+spec fn is_reportable(x: F64) -> Bool { x.is_finite() or x.is_nan() }
+
 fn CurvedTape.sweep_back(self, edit sums: [Wide?]) {
+  require sums.size == @tape.size()
+
+  claim add_term.calls.size <= @links.size
+
   for link in reverse @links {
     sum = sums[link.target] else continue
     add_term(edit sums[link.operand], link.partial.times(sum))

@@ -2,7 +2,8 @@
 // claims about whole calls: their values, their slopes and their cost.
 
 import ./autodiff {
-  Mode, Scalar, Tape, derivative, evaluate, forward_jacobian, gradient, reverse_jacobian,
+  Mode, Scalar, Tape, derivative, evaluate, forward_jacobian, gradient, hessian, hessian_product,
+  reverse_jacobian,
 }
 import ./chain_rule { reported }
 import ./tests/programs { Step, plain_run, run }
@@ -42,6 +43,22 @@ pub fn reverse_jacobian_values(program: [Step], at: [F64]) -> List<F64> {
   claim identical(result, plain_run(program, at))
 
   reverse_jacobian((edit m, inputs) => run(edit m, program, inputs), at).values
+}
+
+pub fn hessian_value(program: [Step], at: [F64], output: Size) -> F64 {
+  require output < at.size + program.size
+  claim identical(result, plain_run(program, at)[output])
+  claim run.calls.size == 1
+
+  hessian((edit m, inputs) => run(edit m, program, inputs)[output], at).value
+}
+
+pub fn hessian_product_value(program: [Step], at: [F64], direction: [F64], output: Size) -> F64 {
+  require output < at.size + program.size
+  claim identical(result, plain_run(program, at)[output])
+  claim run.calls.size == 1
+
+  hessian_product((edit m, inputs) => run(edit m, program, inputs)[output], at, direction).value
 }
 
 // A program fixes the plain numbers that these functions take, so they're proved here for all
