@@ -1,6 +1,6 @@
 # autodiff
-A Stet package for the derivatives, gradients and Jacobians of your own numerical functions. They're
-exact up to rounding, within F64's range, with no step size to choose.
+A Stet package for the derivatives, gradients, Jacobians and Hessians of your own numerical functions.
+They're exact up to rounding, within F64's range, with no step size to choose.
 
 Add it with `stet add PATH/TO/THIS/FOLDER local/autodiff`. Then write a function once, for any `Mode`,
 and do its arithmetic through that mode:
@@ -26,6 +26,8 @@ expect autodiff.derivative((edit m, x) => m.powi(x, 3), 2.0).slope == 12.0
 | `gradient(f, at)` | list to number | `value`, `slopes` | One call on a tape, and one sweep |
 | `forward_jacobian(f, at)` | list to list | `values`, `rows[output][input]` | A call for each input |
 | `reverse_jacobian(f, at)` | list to list | The same | One call, and a sweep for each output |
+| `hessian(f, at)` | list to number | `value`, `slopes`, `rows[input][input]` | One call, and two sweeps for each input |
+| `hessian_product(f, at, direction)` | list to number | `value`, `slopes`, `product` | One call, and four sweeps |
 
 `forward_jacobian` panics if your function's values change between its runs, as they do with a fresh random
 batch, or a solver that starts from its last answer. Use `reverse_jacobian` for those, which runs it once.
@@ -54,6 +56,74 @@ fn cube_root<M: Mode>(edit m: M, x: M.Number) -> M.Number {
 expect autodiff.derivative(cube_root, 8.0).slope == 1.0 / 12.0
 ```
 
+Such a primitive's second partials are unknown, so a second derivative that needs one is NaN. To give them,
+use `curved_primitive`, and list each as the positions of two operands and the partial for that pair.
+
+```stet
+// u v²
+fn drag<M: Mode>(edit m: M, inputs: [M.Number]) -> M.Number {
+  (u, v) = (inputs[0].value(), inputs[1].value())
+  partials = [(inputs[0], v * v), (inputs[1], 2.0 * u * v)]
+  m.curved_primitive(u * v * v, partials, [(0, 1, 2.0 * v), (1, 1, 2.0 * u)])
+}
+
+expect autodiff.hessian(drag, [3.0, 5.0]).rows == [[0.0, 10.0], [10.0, 6.0]]
+expect autodiff.gradient(drag, [3.0, 5.0]).slopes == [25.0, 30.0]
+```
+
+- Give a pair at most once, in either order. One that's left out has no term, so `[]` says that a primitive
+  is linear. One number can be several of the operands.
+- `hessian` and `hessian_product` panic on a pair that's there twice, or a position that has no operand. The
+  other calls ignore the list.
+- A Mode of your own only needs `constant` and `primitive`. If it wraps another, also define
+  `primitive_with_curvature` to hand that call on, or else every step's second partials are unknown.
+
+## Second derivatives
+`hessian` gives the whole matrix, which is exactly symmetric. `hessian_product` gives the matrix times a
+direction, for a constant multiple of one evaluation, however many inputs there are. Both run your function
+once, and return a gradient's value and slopes, to the last bit.
+
+This fits a line to readings whose noise is 0.5. The error is the negative log-likelihood, so the inverse of
+its Hessian is the fit's covariance. A Newton step subtracts that inverse times the slopes, and a standard
+error is the square root of an entry on the inverse's diagonal.
+
+```stet
+const readings: [(F64, F64)] = [(0.0, 1.0), (1.0, 3.5), (2.0, 4.5), (3.0, 7.0)]
+
+fn error<M: Mode>(edit m: M, line: [M.Number]) -> M.Number {
+  m.sum(readings.map(((t, y)) => {
+    miss = m.offset(m.add(line[0], m.scale(line[1], t)), -y)
+    m.scale(m.square(miss), 0.5 / (0.5 * 0.5))
+  }))
+}
+
+// With more parameters, solve by Cholesky's method instead.
+fn inverse(h: [List<F64>]) -> [[F64; 2]; 2] {
+  d = h[0][0] * h[1][1] - h[0][1] * h[1][0]
+  [[h[1][1] / d, -h[0][1] / d], [-h[1][0] / d, h[0][0] / d]]
+}
+
+test "a Newton step, and a standard error" {
+  guess = [0.0, 1.0]
+  found = autodiff.hessian(error, guess)
+  expect found.rows == [[16.0, 24.0], [24.0, 56.0]]
+
+  // This error is quadratic, so one step reaches its minimum. Repeat the step for any other.
+  steps = inverse(found.rows).map(row => row[0] * found.slopes[0] + row[1] * found.slopes[1])
+  fit = [guess[0] - steps[0], guess[1] - steps[1]]
+  expect fit[0].is_near(1.15, 1e-12) and fit[1].is_near(1.9, 1e-12)
+
+  // The line rises by 1.9, give or take 0.22.
+  covariance = inverse(autodiff.hessian(error, fit).rows)
+  expect covariance[1][1].sqrt().is_near(0.2236, 1e-4)
+}
+
+expect autodiff.hessian_product(error, [0.0, 1.0], [1.0, -1.0]).product == [-8.0, -32.0]
+```
+
+A direction needs a rate for each input, or the call panics. An input whose rate is 0 is held still, so a NaN
+in its column can't spoil the product.
+
 ## Using a tape or dual numbers yourself
 ```stet
 test "a tape can be asked about any number on it" {
@@ -75,13 +145,20 @@ Use a number only with its own tape, or in the run of your function that made it
 anywhere else, write `m.constant(x.value())`. Most mistakes cause a panic, and the last section says which.
 - Start each run with an empty cache, if you keep one. `forward_jacobian` makes a run for each input.
 - You can make one call inside another, up to 100 deep, but the inner call can't compute with the outer
-  one's numbers. It returns plain F64s, so there are no second derivatives.
+  one's numbers. It returns plain F64s, so for second derivatives use `hessian`, and not nested calls.
 
 ## Kinks and domains
 - `abs` has slope 0 at 0, and so has `hypot` at the origin. A tie in `min` or `max` goes to the first operand.
 - Outside a function's domain, its value is what F64 gives, such as NaN, and nothing fails.
 - A derivative is finite or NaN. It's NaN if it passes through a step whose value is NaN, such as
   `ln(-1)`, or whose slope isn't finite, such as `sqrt(0)`. Work that the output doesn't use has no effect.
+- A second derivative is finite or NaN too. It's NaN if the chain rule for it uses a partial, first or second,
+  that's unknown or isn't finite, and other entries are unharmed. So `sqrt(x) + y²` at (0, 3) has
+  `[[NaN, 0], [0, 2]]`, since a sum has no second partials. A product has only its mixed one.
+- A step whose value is NaN, even a sum, is missing all of its partials. So `ln(x) + y²` at (-1, 3) has NaN in
+  every entry. An input whose slope is NaN has NaN on the diagonal, and in a product that moves it.
+- `abs` is missing its second partial at 0, and `hypot` its own at the origin. A power has them wherever
+  they're finite, including at a base of 0, and at a negative base if the exponent is a whole constant.
 
 ## Rounding and range
 Slopes are worked out in F64s, and the modes add and multiply in opposite orders. Call a number *in range*
@@ -98,6 +175,11 @@ if its size is from 1e-290 to 1e290.
   `log1p(exp(100x))` at 7.06 gets NaN for 100, and `1 / (1 / x)` at 1e200 gets 0 for 1. In both modes, another
   function's partial can underflow, as `atan`'s does at 1e200. Rewrite such a function, or make it a
   primitive, whose partials are plain F64s.
+- Second derivatives are worked out with a wider exponent throughout, and so are both orders of partials of
+  `div`, `square`, `powi`, `pow`, `sqrt`, `ln` and `log1p`. So `x² + log1p(exp(x))` has 2 at 400. F64's range
+  still limits each step's value, the other functions' partials and the answer, which is NaN if it's too large.
+  It also limits the slopes, which are a gradient's, and a NaN there is on the diagonal too. Rounding is
+  relative to the largest term here as well.
 
 ## Speed
 Plain evaluation runs as fast as the same F64 code by hand. A gradient takes about 50 to 70 bytes for each
@@ -111,13 +193,16 @@ bench/, in evaluations, over several runs on one machine.
 | 10,000 | 70 to 80 | 11 to 13 |
 | 1,000,000 | 115 to 155 | 16 to 18 |
 
+A Hessian's product takes about four to six times a gradient's time, and twice its memory. A Hessian takes
+less than a product's time for each input, and a product's memory besides the matrix.
+
 ## What's checked
 **Proved,** of the calls that return
-- *Values.* All five calls return exactly the values that F64's own arithmetic gives, for any sequence of
-  built-in functions, constants, branches and a sample primitive. Any primitive has the value that you give
+- *Values.* All seven calls return exactly the values that F64's own arithmetic gives, for any sequence of
+  built-in functions, constants, branches and sample primitives. Any primitive has the value that you give
   it, in every mode (proved.stet). But `min` and `max` count 0 and -0 as a tie.
 - *The chain rule.* For any sequence of constants and primitives, with any operands and partials, each slope
-  from the four calls that give slopes is the chain rule's sum, worked out in F64s, to the last bit
+  from `derivative`, `gradient` and the Jacobians is the chain rule's sum, worked out in F64s, to the last bit
   (proved.stet, chain_rule.stet). So is each step of a Dual that you made, and each sweep of your own Tape.
   But if a partial is finite, not 0 and out of range, reverse mode works out that sum by wide.stet's
   arithmetic, which is only tested.
@@ -126,7 +211,7 @@ bench/, in evaluations, over several runs on one machine.
   same to the last bit. With no path at all, the slope is exactly 0 (laws.stet).
 - *Missing slopes.* A slope is finite or NaN. In both modes, it's NaN if any of its paths goes through a
   step whose value is NaN, or whose partial isn't finite (laws.stet).
-- *Built-in functions.* For all operands, each is one primitive whose partials are the formulas listed in
+- *Built-in functions.* For all operands, each is one primitive whose first partials are the formulas in
   partials.stet. But `sum` is one for each term, and `min` and `max` return an operand as it is, unless
   either is NaN. A quotient or a power is two, with the factors that are listed there, if the partial for its
   divisor or base is beyond 2^1000 or 2^-1000, and that operand, the value and any exponent are normal floats.
@@ -136,6 +221,13 @@ bench/, in evaluations, over several runs on one machine.
 - *Foreign numbers.* An operation passes on the mark that says which run each operand came from. A slope is
   only read from a Dual with the right mark (forward.stet), and a tape only records or sweeps numbers that
   have its own (reverse.stet). That two runs' marks differ is only tested.
+- *Hessians.* A Hessian is square, and symmetric to the last bit. No entry of it or of a product is
+  infinite, and an input whose slope is NaN has NaN on the diagonal (hessian.stet). For the slopes, each step
+  records what it would in a gradient, and it only takes numbers that have its call's mark (curved_tape.stet).
+  What the entries are is only tested.
+- *Their cost.* Both calls run your function once. A product then follows one direction, and a Hessian one for
+  each input. A direction adds up at most two terms for each link, and one for each recorded second partial. A
+  step records at most a link for each operand, and two second partials for each operand and each listed pair.
 - No index or integer in the package goes out of range.
 
 **Where the proofs stop**
@@ -155,15 +247,20 @@ bench/, in evaluations, over several runs on one machine.
   compared with products whose exponents can't overflow.
 - That valid calls return, that rounding stays small, and that a slope is NaN only where it should be. Both
   modes are compared with the chain rule on random programs, which include kinks, branches and NaNs.
+- That second derivatives are the chain rule's, and NaN just where it has no answer, that a product agrees with
+  the Hessian, and that the slopes beside them are a gradient's. They're compared with the chain rule on random
+  programs, and each function's with changes measured from its slopes. Quotients, powers, roots and logarithms
+  are also tried at operands of every size.
 - A gradient's time. test/cost.stet compares it with an evaluation's, for up to 5,000 inputs, with and
-  without extreme quotients, and test/large.stet takes one of a million.
+  without extreme quotients, and a product's with them. test/large.stet takes each with a million inputs.
 - The refusals below.
 
 **Checked as it runs,** by a panic
 - A call refuses a result that depends on a number from a call that it's inside, from one that was inside
   it, from another column of the same `forward_jacobian`, or from a Tape or a Dual that you made. None of
   that depends on a hash. It also refuses one from a call at another point, which it knows by a 56-bit hash.
-  A constant can be used anywhere.
+  A constant can be used anywhere. `hessian` and `hessian_product` don't share numbers with the other calls,
+  even at the same point.
 - `Dual.slope()` is for Duals that you made, and refuses a number that depends on a call's input.
 - A Tape that you made refuses any call's number. Other numbers that a tape didn't record are refused by a
   64-bit hash of how they were made. The exception is a twin of its own: one at the same position, made by
@@ -171,6 +268,8 @@ bench/, in evaluations, over several runs on one machine.
 - Likewise, a Dual from an earlier call at the same point counts as this call's. Nothing tells apart the
   Duals that you make yourself, so they all move together.
 - A call refuses to start if it's inside more than 100 others.
+- `hessian` and `hessian_product` refuse a primitive's repeated pair or missing operand, and a product refuses a
+  direction of the wrong length.
 - A tape refuses to give a slope with respect to a constant.
 - `forward_jacobian` refuses a function whose number of outputs changes between runs, or any of whose values
   does. There's no tolerance, but any two NaNs count as the same, and so do 0 and -0. It doesn't notice a
