@@ -41,53 +41,34 @@ pub CurvedTape is Mode {
     claim result.belongs_to(@tape.mark) and @tape.mark == old @tape.mark
 
     // A step takes memory for its operands and the pairs that it lists, and not for every pair.
-    spec listed = if curvature.second_partials is :pairs(pairs) { pairs.size } else { 0 }
     claim @links.size <= old @links.size + partials.size
-    claim @bends.size <= old @bends.size + 2 * (partials.size + listed)
+    claim @bends.size <= old @bends.size + 2 * (partials.size + listed(curvature.second_partials))
 
     if curvature.second_partials is :pairs(pairs) { check_pairs(pairs, partials.size) }
     output = @tape.primitive(value, partials)
     target = output.position else return output
     (links_before, bends_before) = (@links.size, @bends.size)
-
-    // A step that's outside its domain has no second partials, even if it's a sum.
-    match if value.is_nan() { :unknown } else { curvature.second_partials } {
-      :unknown => for (x, partial) in partials {
-        @link(target, x, wide.of(partial_within_domain(value, partial)))
-
-        // The output moves whenever any operand does, so this one bend stands for all of x's pairs.
-        @bend(target, x, output, wide.of(F64.nan()))
-      }
-      :pairs(pairs) => {
-        for (x, partial) in partials { @link(target, x, wide.of(partial)) }
-        for (i, j, partial) in pairs {
-          @bend(target, partials[i].0, partials[j].0, wide.of(partial))
-          if i != j {
-            @bend(target, partials[j].0, partials[i].0, wide.of(partial))
-          }
-        }
-      }
-      :by_rule(rule) => match partials {
-        [(a, _)] => @follow(rule, target, a, @constant(0.0))
-        [(a, _), (b, _)] => @follow(rule, target, a, b)
-        else => panic("a built-in function has one or two operands")
-      }
-    }
+    @record(target, output, partials, curvature.second_partials)
 
     // Two numbers that have the same history have to have the same second derivatives too.
-    var history = output.history
-    for link in @links[links_before..] {
-      history = with_partial(history, link.operand, link.partial)
-    }
-
-    for bend in @bends[bends_before..] {
-      history =
-        extended(with_partial(history, bend.operand, bend.partial), u64(bend.along), output.history)
-    }
-
+    history = with_partials(output.history, @links[links_before..], @bends[bends_before..])
     @tape.histories[target] = history
     Variable { ..output, history }
   }
+}
+
+spec fn listed(second_partials: SecondPartials) -> Int {
+  if second_partials is :pairs(pairs) { pairs.size } else { 0 }
+}
+
+fn with_partials(start: History, links: [WideLink], bends: [Bend]) -> History {
+  var history = start
+  for link in links { history = with_partial(history, link.operand, link.partial) }
+  for bend in bends {
+    history = extended(with_partial(history, bend.operand, bend.partial), u64(bend.along), start)
+  }
+
+  history
 }
 
 fn with_partial(history: History, operand: Size, partial: Wide) -> History {
@@ -105,6 +86,50 @@ fn check_pairs(pairs: [(Int, Int, F64)], operands: Size) {
   // Most steps have one pair at most, and shouldn't pay for a Set.
   if pairs.size > 1 and Set.of(pairs.map(((i, j, _)) => (min(i, j), max(i, j)))).size < pairs.size {
     panic("a primitive gives a pair of its operands twice")
+  }
+}
+
+// Adds the links and bends of the step that made `output`, which is at the position `target`.
+fn CurvedTape.record(
+  edit self,
+  target: Size,
+  output: Variable,
+  partials: [(Variable, F64)],
+  second_partials: SecondPartials,
+) {
+  require target < @tape.size()
+  proved require if second_partials is :pairs(pairs) {
+    every (i, j, _) in pairs { 0 <= i < partials.size and 0 <= j < partials.size }
+  }
+
+  claim identical(@tape, old @tape)
+  claim old @links.size <= @links.size <= old @links.size + partials.size
+  claim old @bends.size
+    <= @bends.size
+    <= old @bends.size + 2 * (partials.size + listed(second_partials))
+
+  // A step that's outside its domain has no second partials, even if it's a sum.
+  match if output.value().is_nan() { :unknown } else { second_partials } {
+    :unknown => for (x, partial) in partials {
+      @link(target, x, wide.of(partial_within_domain(output.value(), partial)))
+
+      // The output moves whenever any operand does, so this one bend stands for all of x's pairs.
+      @bend(target, x, output, wide.of(F64.nan()))
+    }
+    :pairs(pairs) => {
+      for (x, partial) in partials { @link(target, x, wide.of(partial)) }
+      for (i, j, partial) in pairs {
+        @bend(target, partials[i].0, partials[j].0, wide.of(partial))
+        if i != j {
+          @bend(target, partials[j].0, partials[i].0, wide.of(partial))
+        }
+      }
+    }
+    :by_rule(rule) => match partials {
+      [(a, _)] => @follow(rule, target, a, @constant(0.0))
+      [(a, _), (b, _)] => @follow(rule, target, a, b)
+      else => panic("a built-in function has one or two operands")
+    }
   }
 }
 
