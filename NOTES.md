@@ -1,10 +1,7 @@
 # Notes
 
 ## Open questions about the spec
-- Which wins where a gradient's slope is NaN only because a first partial is too large to store, as `ln`'s
-  is below 5.6e-309? An input whose slope is NaN has to have NaN on the diagonal, but no logarithm may spoil
-  an entry for that reason, and the slopes have to stay as they are. For now the diagonal is NaN, and so is
-  that input's part of a product that moves it. The other entries are worked out.
+None.
 
 ## Rules that must always hold
 1. Differentiating my function never changes its value. Both modes return what plain evaluation gives.
@@ -32,7 +29,10 @@
 13. A product costs a constant multiple of one evaluation, with memory proportional to the operations
     recorded. A Hessian takes a product's time for each input, and a product's memory besides the matrix.
 14. No quotient, power, square root or logarithm spoils a second derivative just because its own partial,
-    first or second, is too large or too small to store.
+    first or second, is too large or too small to store. But a NaN slope always puts NaN on the diagonal,
+    whatever caused it.
+15. Finite terms, however large or small, give a finite log-sum-exp, with shares that add up to 1, up to
+    rounding.
 
 ## Other rules
 - Zero times an infinite slope is NaN. So `sqrt(x * x)` has no slope at 0, where `abs` and `hypot` do.
@@ -55,3 +55,6 @@
   exponent is above 1.
 - A rate that isn't finite gives NaN wherever its input's column has a term, and leaves the rest alone.
 - A primitive's pairs are checked even if its operands are constants, or its result isn't used.
+- A log-sum-exp's share of 0 is still a partial, and has second partials of 0. So masking a term doesn't hide
+  a slope that it's missing, as `ln(x)` is at 0.
+- A log-sum-exp of one term is a step like any other. That of none isn't, so a Mode of your own sees no primitive.

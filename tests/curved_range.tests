@@ -176,7 +176,6 @@ test "no quotient, power, root or logarithm spoils an entry, at operands of any 
   }
 }
 
-// This is the open question in NOTES.md.
 test "a slope that a gradient loses to a logarithm still has NaN on the diagonal" {
   expect_hessian(
     (edit m, xs) => m.mul(m.ln(m.scale(xs[0], F64(1).ldexp(-1070))), xs[1]),
