@@ -155,6 +155,47 @@ pub fn Mode.log1p(edit self, x: Self.Number) -> Self.Number {
   @by_rule(x.value().log1p(), [(x, 1.0 / (1.0 + x.value()))], :logarithm(1.0 + x.value()))
 }
 
+// ln(exp(x1) + … + exp(xn)), for terms of any size. A term's partial is its share of that sum, so
+// minus infinity masks a term out. With no terms, it's minus infinity.
+pub fn Mode.log_sum_exp(edit self, terms: [Self.Number]) -> Self.Number {
+  if terms.is_empty() { return @constant(-F64.infinity()) }
+
+  peak = peak_of(terms)
+  if not peak.is_finite() {
+    return @primitive(peak, terms.map(term => (term, F64.nan())))
+  }
+
+  // A share isn't taken as exp(term - value), since a large value has rounded the logarithm away.
+  rest = weight_beside_peak(terms, peak)
+  shares = terms.map(term => (term, (term.value() - peak).exp() / (1.0 + rest)))
+  @primitive(peak + rest.log1p(), shares)
+}
+
+// The largest value, or NaN if any is.
+fn peak_of<N: Scalar>(terms: [N]) -> F64 {
+  var peak = -F64.infinity()
+  for term in terms { peak = max(peak, term.value()) }
+  peak
+}
+
+// The sum of exp(term - peak), without the peak's own 1, which would round a small sum away.
+fn weight_beside_peak<N: Scalar>(terms: [N], peak: F64) -> F64 {
+  var ties = -1.0, sum = 0.0, excess = 0.0
+  for term in terms {
+    if term.value() == peak {
+      ties += 1.0
+      continue
+    }
+
+    // This is Kahan's summation. A plain sum of a million terms can lose five digits.
+    weight = (term.value() - peak).exp() - excess
+    excess = (sum + weight) - sum - weight
+    sum += weight
+  }
+
+  ties + sum
+}
+
 // Trigonometry, in radians.
 
 pub fn Mode.sin(edit self, x: Self.Number) -> Self.Number {
