@@ -168,7 +168,7 @@ pub fn Mode.log_sum_exp(edit self, terms: [Self.Number]) -> Self.Number {
   // A share isn't taken as exp(term - value), since a large value has rounded the logarithm away.
   rest = weight_beside_peak(terms, peak)
   shares = terms.map(term => (term, (term.value() - peak).exp() / (1.0 + rest)))
-  @primitive(peak + rest.log1p(), shares)
+  @primitive_with_curvature(peak + rest.log1p(), shares, Curvature { second_partials: :of_shares })
 }
 
 // The largest value, or NaN if any is.

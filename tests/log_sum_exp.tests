@@ -4,7 +4,7 @@ import autodiff {
 }
 import math
 import random
-import ./helpers { are_right, are_same, is_close, is_right, is_same }
+import ./helpers { are_right, are_same, expect_hessian, is_close, is_right, is_same }
 import ./spy { Named, Spy }
 
 const nan = F64.nan()
@@ -99,7 +99,7 @@ test "minus infinity masks a term out of a log-sum-exp" {
   expect_shares([-1e308, -infinity], -1e308, [1.0, 0.0])
 }
 
-test "a log-sum-exp that isn't finite has no slopes" {
+test "a log-sum-exp that isn't finite has no derivatives of either order" {
   (a, b, value) = each(
     (-infinity, -infinity, -infinity),
     (infinity, 1.0, infinity),
@@ -112,6 +112,7 @@ test "a log-sum-exp that isn't finite has no slopes" {
 
   at = each([a, b], [b, a])
   expect_shares(at, value, [nan, nan])
+  expect_hessian(of_inputs, at, [nan, nan, nan, nan])
 }
 
 test "the log-sum-exp of no terms is the constant minus infinity" {
@@ -159,4 +160,69 @@ test "a log-sum-exp's shares add up to 1 for terms of any size, however close" (
       List.filled_by(1 + rng.below(20), _ => center + spread * rng.float())
     )
   }
+}
+
+test "a log-sum-exp's second partials follow from its shares" {
+  at = [1.0, 2.0, 3.0]
+  first_row = [0.08192506906499322, -0.022033044520174298, -0.059892024544818935]
+  product = [0.14181709360981215, 0.14077035746963013, -0.2825874510794423]
+  expect are_right(hessian(of_inputs, at).rows[0], first_row)
+  expect are_right(hessian_product(of_inputs, at, [1.0, 0.0, -1.0]).product, product)
+  expect_hessian(of_inputs, [5.0], [0.0])
+  expect_hessian((edit m, _) => m.log_sum_exp([]), [5.0], [0.0])
+}
+
+test "a log-sum-exp has second derivatives for terms of any size" {
+  (at, entry) = each(
+    ([1000.0, 999.0], 0.19661193324148185),
+    ([-744.0, -745.0], 0.19661193324148185),
+    ([1e300, 1e300], 0.25),
+  )
+
+  expect_hessian(of_inputs, at, [entry, -entry, -entry, entry])
+}
+
+test "a constant term has its share in a log-sum-exp's second derivative" {
+  expect_hessian(softplus, [0.0], [0.25])
+  expect_hessian(softplus, [-40.0], [4.248354255291589e-18])
+}
+
+test "second derivatives pass through a log-sum-exp, even with a repeated term" {
+  mixed = 0.7310585786300049
+  expect_hessian(of_products, [1.0, 2.0], [0.5378828427399902, mixed, mixed, 0.19661193324148185])
+  expect_hessian(with_repeat, [0.0, 0.0], [2.0, -2.0, -2.0, 2.0].map(ninths => ninths / 9.0))
+}
+
+test "a masked term has second derivatives of 0" {
+  expect_hessian(
+    of_inputs,
+    [-infinity, 0.0, 0.0],
+    [0.0, 0.0, 0.0, 0.0, 0.25, -0.25, 0.0, -0.25, 0.25],
+  )
+}
+
+test "masking a term doesn't hide its missing slope" {
+  found = hessian((edit m, xs) => m.log_sum_exp([m.ln(xs[0]), xs[1], xs[2]]), [0.0, 0.0, 0.0])
+  expect are_same(found.slopes, [nan, 0.5, 0.5])
+  expect are_same(found.rows.flat_map(row => row), [
+    nan,
+    nan,
+    nan,
+    nan,
+    0.25,
+    -0.25,
+    nan,
+    -0.25,
+    0.25,
+  ])
+}
+
+// L(x, y) + z²
+fn beside_square<M: Mode>(edit m: M, xs: [M.Number]) -> M.Number {
+  m.add(m.log_sum_exp(xs[..2]), m.square(xs[2]))
+}
+
+test "an infinite log-sum-exp spoils only the entries that come through it" {
+  at = [each(infinity, -infinity), -infinity, 3.0]
+  expect_hessian(beside_square, at, [nan, nan, 0.0, nan, nan, 0.0, 0.0, 0.0, 2.0])
 }
