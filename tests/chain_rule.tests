@@ -2,7 +2,7 @@
 // random programs.
 
 import autodiff {
-  Jacobian, evaluate, forward_jacobian, gradient, hessian, hessian_product, reverse_jacobian,
+  Jacobian, Mode, evaluate, forward_jacobian, gradient, hessian, hessian_product, reverse_jacobian,
 }
 import random
 import ./helpers { are_identical, are_same, differentiate, is_same }
@@ -51,11 +51,32 @@ fn textbook_partials(operation: Operation, i: Size, j: Size, values: [F64]) -> L
   }
 }
 
+// The textbook's value rounds differently, and later steps need the package's own to the last bit.
+// So this returns that, once it has compared the two.
+fn checked_log_sum_exp(terms: [F64]) -> F64 {
+  found = evaluate((edit m, xs) => m.log_sum_exp(xs), terms)
+  textbook = terms.sum(term => term.exp()).ln()
+  expect if textbook.is_finite() {
+    found.is_near(textbook, 1e-15 * (1.0 + textbook.abs()))
+  } else {
+    is_same(found, textbook)
+  }
+
+  found
+}
+
+// Each term's exponential over the sum of them all. A sum that's 0 or isn't finite has no shares.
+fn textbook_shares(terms: [Size], values: [F64]) -> List<(Size, F64)> {
+  total = terms.sum(at => values[at].exp())
+  terms.map(at => (at, if total.is_finite() { values[at].exp() / total } else { F64.nan() }))
+}
+
 // What a step should give, by F64's own arithmetic.
 fn plain_step(step: Step, values: [F64]) -> F64 {
   match step {
     :constant(value) => value
     :built_in(operation, a, b) => plain_value(operation, values[a], values[b])
+    :log_sum_exp(terms) => checked_log_sum_exp(terms.map(at => values[at]))
     :branch(test, a, b) => if values[test] > 0.0 { values[a] } else { values[b] }
     :custom(a, b, c) | :curved(a, b, c) => values[a] * values[b] + values[c]
   }
@@ -74,6 +95,7 @@ fn Worked.push(edit self, step: Step) {
   partials: List<(Size, F64)> = match step {
     :constant(_) => []
     :built_in(operation, a, b) => textbook_partials(operation, a, b, @values)
+    :log_sum_exp(terms) => textbook_shares(terms, @values)
     :branch(test, a, b) => [(if @values[test] > 0.0 { a } else { b }, 1.0)]
     :custom(a, b, c) | :curved(a, b, c) => [(a, @values[b]), (b, @values[a]), (c, 1.0)]
   }
@@ -102,10 +124,11 @@ fn random_step(edit rng: random.Rng, numbers: Size) -> Step {
   // Favoring recent numbers makes for long chains.
   a = numbers - 1 - rng.below(min(numbers, 3))
   (b, c) = (rng.below(numbers), rng.below(numbers))
-  match rng.below(10) {
+  match rng.below(11) {
     0 => :constant(random_number(edit rng))
     1 => :branch(c, a, b)
     2 => if rng.below(2) == 0 { :custom(a, b, c) } else { :curved(a, b, c) }
+    3 => :log_sum_exp([b, a, c, rng.below(numbers)][..rng.below(5)].map(at => Size(at)))
     else => :built_in(Operation.all[rng.below(Operation.all.size)], a, b)
   }
 }
@@ -216,6 +239,10 @@ fn Worked.second_partials(self, number: Size) -> SecondPartials {
     :constant(_) | :branch(_, _, _) => []
     :custom(_, _, _) => unknown
     :curved(_, _, _) | :built_in(_, _, _) if @values[number].is_nan() => unknown
+    :log_sum_exp(_) => {
+      shares = @partials[number]
+      shares.flat_map(((i, p)) => shares.map(((j, q)) => (i, j, -p * q)) + [(i, i, p)])
+    }
     :curved(a, b, _) => mixed(a, b, [1.0])
     :built_in(operation, a, b) => textbook_second_partials(operation, a, b, @values)
   }

@@ -107,3 +107,29 @@ pub fn plain_value(operation: Operation, a: F64, b: F64) -> F64 {
     :max => if a == b { a } else { max(a, b) }
   }
 }
+
+// What a log-sum-exp should give, rounded as the package rounds it.
+pub spec fn plain_log_sum_exp(terms: [F64]) -> F64 {
+  peak = largest(terms)
+  if peak.is_finite() { peak + weights(terms, peak).less_one().log1p() } else { peak }
+}
+
+pub spec fn largest(terms: [F64]) -> F64 {
+  last = terms.last() else return -F64.infinity()
+  max(largest(terms[..terms.size - 1]), last)
+}
+
+// A sum of exp(term - peak). Terms at the peak are counted, after the first, and the others are
+// added up by Kahan's method.
+pub spec data Weights { ties: F64, sum: F64, excess: F64 }
+
+pub spec fn Weights.less_one(self) -> F64 { @ties + @sum }
+
+pub spec fn weights(terms: [F64], peak: F64) -> Weights {
+  last = terms.last() else return Weights { ties: -1.0, sum: 0.0, excess: 0.0 }
+  earlier = weights(terms[..terms.size - 1], peak)
+  if last == peak { return Weights { ..earlier, ties: earlier.ties + 1.0 } }
+  added = (last - peak).exp() - earlier.excess
+  sum = earlier.sum + added
+  Weights { ..earlier, sum, excess: sum - earlier.sum - added }
+}

@@ -2,7 +2,7 @@
 // A program's numbers are its inputs, followed by the result of each step, and all are outputs.
 
 import ../autodiff { Mode, Scalar }
-import ./operations { Operation, apply, plain_value }
+import ./operations { Operation, apply, plain_log_sum_exp, plain_value }
 
 // Each Size is the position of an earlier number. `branch` gives its second if its first is
 // positive, and otherwise its third. `custom` is a user's primitive, a * b + c, and `curved` is the
@@ -10,6 +10,7 @@ import ./operations { Operation, apply, plain_value }
 pub type Step =
   | constant(F64)
   | built_in(Operation, Size, Size)
+  | log_sum_exp(List<Size>)
   | branch(Size, Size, Size)
   | custom(Size, Size, Size)
   | curved(Size, Size, Size)
@@ -29,6 +30,7 @@ fn run_step<M: Mode>(edit m: M, step: Step, numbers: [M.Number]) -> M.Number {
   match step {
     :constant(value) => m.constant(value)
     :built_in(operation, a, b) => apply(edit m, operation, numbers[a], numbers[b])
+    :log_sum_exp(terms) => m.log_sum_exp(terms.map(term => numbers[term]))
     :branch(test, a, b) => if numbers[test].value() > 0.0 { numbers[a] } else { numbers[b] }
     :custom(a, b, c) => {
       (x, y, z) = (numbers[a].value(), numbers[b].value(), numbers[c].value())
@@ -47,6 +49,7 @@ spec fn step_value(step: Step, values: [F64]) -> F64 {
   match step {
     :constant(value) => value
     :built_in(operation, a, b) => plain_value(operation, at(values, a), at(values, b))
+    :log_sum_exp(terms) => plain_log_sum_exp(terms.map(term => at(values, term)))
     :branch(test, a, b) => if at(values, test) > 0.0 { at(values, a) } else { at(values, b) }
     :custom(a, b, c) | :curved(a, b, c) => at(values, a) * at(values, b) + at(values, c)
   }
