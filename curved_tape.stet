@@ -130,13 +130,19 @@ fn CurvedTape.record(
       [(a, _), (b, _)] => @follow(rule, target, a, b)
       else => panic("a built-in function has one or two operands")
     }
-    :of_shares => for (x, share) in partials {
-      @link(target, x, wide.of(share))
+    :of_shares => @follow_shares(target, output, partials)
+  }
+}
 
-      // A share is exp(x - output), so these two bends stand for all of x's pairs.
-      @bend(target, x, x, wide.of(share))
-      @bend(target, x, output, wide.of(-share))
-    }
+fn CurvedTape.follow_shares(edit self, target: Size, output: Variable, shares: [(Variable, F64)]) {
+  require target < @tape.size()
+
+  for (x, share) in shares {
+    @link(target, x, wide.of(share))
+
+    // A share is exp(x - output), so these two bends stand for all of x's pairs.
+    @bend(target, x, x, wide.of(share))
+    @bend(target, x, output, wide.of(-share))
   }
 }
 

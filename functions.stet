@@ -166,8 +166,9 @@ pub fn Mode.log_sum_exp(edit self, terms: [Self.Number]) -> Self.Number {
   }
 
   // A share isn't taken as exp(term - value), since a large value has rounded the logarithm away.
-  rest = weight_beside_peak(terms, peak)
-  shares = terms.map(term => (term, (term.value() - peak).exp() / (1.0 + rest)))
+  var shares = terms.map(term => (term, (term.value() - peak).exp()))
+  rest = total_less_one(shares)
+  for edit share in shares { share.1 /= 1.0 + rest }
   @primitive_with_curvature(peak + rest.log1p(), shares, Curvature { second_partials: :of_shares })
 }
 
@@ -178,22 +179,22 @@ fn peak_of<N: Scalar>(terms: [N]) -> F64 {
   peak
 }
 
-// The sum of exp(term - peak), without the peak's own 1, which would round a small sum away.
-fn weight_beside_peak<N: Scalar>(terms: [N], peak: F64) -> F64 {
-  var ties = -1.0, sum = 0.0, excess = 0.0
-  for term in terms {
-    if term.value() == peak {
-      ties += 1.0
+// Adds up the terms' weights, apart from the peak's own 1, which would round a small total away.
+fn total_less_one<N: Scalar>(weights: [(N, F64)]) -> F64 {
+  var ones = 0.0, sum = 0.0, excess = 0.0
+  for (_, weight) in weights {
+    if weight == 1.0 {
+      ones += 1.0
       continue
     }
 
     // This is Kahan's summation. A plain sum of a million terms can lose five digits.
-    weight = (term.value() - peak).exp() - excess
-    excess = (sum + weight) - sum - weight
-    sum += weight
+    added = weight - excess
+    excess = (sum + added) - sum - added
+    sum += added
   }
 
-  ties + sum
+  (ones - 1.0) + sum
 }
 
 // Trigonometry, in radians.

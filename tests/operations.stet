@@ -111,7 +111,7 @@ pub fn plain_value(operation: Operation, a: F64, b: F64) -> F64 {
 // What a log-sum-exp should give, rounded as the package rounds it.
 pub spec fn plain_log_sum_exp(terms: [F64]) -> F64 {
   peak = largest(terms)
-  if peak.is_finite() { peak + weights(terms, peak).less_one().log1p() } else { peak }
+  if peak.is_finite() { peak + total_of(weights_of(terms)).less_one().log1p() } else { peak }
 }
 
 pub spec fn largest(terms: [F64]) -> F64 {
@@ -119,17 +119,18 @@ pub spec fn largest(terms: [F64]) -> F64 {
   max(largest(terms[..terms.size - 1]), last)
 }
 
-// A sum of exp(term - peak). Terms at the peak are counted, after the first, and the others are
-// added up by Kahan's method.
-pub spec data Weights { ties: F64, sum: F64, excess: F64 }
+pub spec fn weights_of(terms: [F64]) -> [F64] { terms.map(term => (term - largest(terms)).exp()) }
 
-pub spec fn Weights.less_one(self) -> F64 { @ties + @sum }
+// Weights of 1 are counted, and the others are added up by Kahan's method.
+pub spec data TotalWeight { ones: F64, sum: F64, excess: F64 }
 
-pub spec fn weights(terms: [F64], peak: F64) -> Weights {
-  last = terms.last() else return Weights { ties: -1.0, sum: 0.0, excess: 0.0 }
-  earlier = weights(terms[..terms.size - 1], peak)
-  if last == peak { return Weights { ..earlier, ties: earlier.ties + 1.0 } }
-  added = (last - peak).exp() - earlier.excess
+pub spec fn TotalWeight.less_one(self) -> F64 { @ones - 1.0 + @sum }
+
+pub spec fn total_of(weights: [F64]) -> TotalWeight {
+  last = weights.last() else return TotalWeight { ones: 0.0, sum: 0.0, excess: 0.0 }
+  earlier = total_of(weights[..weights.size - 1])
+  if last == 1.0 { return TotalWeight { ..earlier, ones: earlier.ones + 1.0 } }
+  added = last - earlier.excess
   sum = earlier.sum + added
-  Weights { ..earlier, sum, excess: sum - earlier.sum - added }
+  TotalWeight { ..earlier, sum, excess: sum - earlier.sum - added }
 }
