@@ -1,5 +1,6 @@
 // Runs each mode at a size where a cost that's quadratic in the tape, or a sweep that recursed,
-// would never finish. All the arithmetic here is exact, so the answers have to be too.
+// would never finish. Except in a log-sum-exp, the arithmetic here is exact, so the answers have to
+// be too.
 
 import autodiff {
   Mode, Scalar, derivative, evaluate, forward_jacobian, gradient, hessian, hessian_product,
@@ -117,6 +118,44 @@ fn check_a_large_hessian() {
   }
 }
 
+fn is_within(found: F64, expected: F64, relative: F64) -> Bool {
+  found.is_near(expected, relative * expected.abs())
+}
+
+// It has a trillion second partials. All but the first term are equal, so that the roundings in a
+// plain sum of their exponentials would pile up.
+fn check_a_log_sum_exp_of_a_million_terms() {
+  others = 1_000_000
+  for term in [0.0, -0.1, -60.0] {
+    (at, direction) = ([0.0] + List.filled(others, term), [1.0] + List.filled(others, 0.0))
+    found = hessian_product((edit m, xs) => m.log_sum_exp(xs), at, direction)
+
+    rest = F64(others) * term.exp()
+    (first, share) = (1.0 / (1.0 + rest), term.exp() / (1.0 + rest))
+    if not is_within(found.value, rest.log1p(), 1e-15) { fail Wrong { what: "a long log-sum-exp" } }
+
+    has_shares = is_within(found.slopes[0], first, 1e-15)
+      and found.slopes[1..].all(slope => is_within(slope, share, 1e-15))
+    if not has_shares { fail Wrong { what: "a long log-sum-exp's shares" } }
+
+    has_product = found.product[0].is_near(first - first * first, 1e-15 * first)
+      and found.product[1..].all(entry => is_within(entry, -first * share, 2e-15))
+    if not has_product { fail Wrong { what: "a long log-sum-exp's product" } }
+  }
+}
+
+fn check_a_large_hessian_of_a_log_sum_exp() {
+  size = 2048
+  share = 1.0 / F64(size)
+  rows = List.filled_by(size, i => List.filled_by(size, j => {
+    if i == j { share - share * share } else { -share * share }
+  }))
+
+  if hessian((edit m, xs) => m.log_sum_exp(xs), List.filled(size, 1.0)).rows != rows {
+    fail Wrong { what: "a log-sum-exp's large Hessian" }
+  }
+}
+
 fn main() {
   check_a_million_inputs()
   check_a_long_chain()
@@ -125,4 +164,6 @@ fn main() {
   check_a_product_of_a_million_inputs()
   check_a_primitive_of_a_million_operands()
   check_a_large_hessian()
+  check_a_log_sum_exp_of_a_million_terms()
+  check_a_large_hessian_of_a_log_sum_exp()
 }
