@@ -12,6 +12,7 @@ must only panic explicitly
 
 import splitmix
 import ./chain_rule { Edge }
+import ./log_sum_exp_formula { TotalWeight, largest, plain_log_sum_exp, total_of, weights_of }
 import ./wide { Wide }
 import ./wide_partials { Rule }
 

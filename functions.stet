@@ -158,6 +158,8 @@ pub fn Mode.log1p(edit self, x: Self.Number) -> Self.Number {
 // ln(exp(x1) + … + exp(xn)), for terms of any size. A term's partial is its share of that sum, so
 // minus infinity masks a term out. With no terms, it's minus infinity.
 pub fn Mode.log_sum_exp(edit self, terms: [Self.Number]) -> Self.Number {
+  claim identical(result.value(), plain_log_sum_exp(terms.map(term => term.value())))
+
   if terms.is_empty() { return @constant(-F64.infinity()) }
 
   peak = peak_of(terms)
@@ -167,6 +169,7 @@ pub fn Mode.log_sum_exp(edit self, terms: [Self.Number]) -> Self.Number {
 
   // A share isn't taken as exp(term - value), since a large value has rounded the logarithm away.
   var shares = terms.map(term => (term, (term.value() - peak).exp()))
+  prove identical(shares.map(share => share.1), weights_of(terms.map(term => term.value())))
   rest = total_less_one(shares)
   for edit share in shares { share.1 /= 1.0 + rest }
   @primitive_with_curvature(peak + rest.log1p(), shares, Curvature { second_partials: :of_shares })
@@ -174,6 +177,8 @@ pub fn Mode.log_sum_exp(edit self, terms: [Self.Number]) -> Self.Number {
 
 // The largest value, or NaN if any is.
 fn peak_of<N: Scalar>(terms: [N]) -> F64 {
+  claim identical(result, largest(terms.map(term => term.value())))
+
   var peak = -F64.infinity()
   for term in terms { peak = max(peak, term.value()) }
   peak
@@ -181,8 +186,13 @@ fn peak_of<N: Scalar>(terms: [N]) -> F64 {
 
 // Adds up the terms' weights, apart from the peak's own 1, which would round a small total away.
 fn total_less_one<N: Scalar>(weights: [(N, F64)]) -> F64 {
+  spec plain = weights.map(((_, weight)) => weight)
+  claim identical(result, total_of(plain).less_one())
+
   var ones = 0.0, sum = 0.0, excess = 0.0
-  for (_, weight) in weights {
+  for done, (_, weight) in weights {
+    invariant identical(TotalWeight { ones, sum, excess }, total_of(plain[..done]))
+
     if weight == 1.0 {
       ones += 1.0
       continue

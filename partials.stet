@@ -5,6 +5,7 @@
 // show that a formula is the right one. tests/functions.tests measures that.
 
 import ./autodiff { Mode }
+import ./log_sum_exp_formula { largest, total_of, weights_of }
 import ./tests/operations { Operation, apply }
 import ./tests/spy { Named, Spy }
 
@@ -189,4 +190,21 @@ pub fn sum(terms: [Named]) -> (Spy, Named) {
   var spy = Spy { calls: [] }
   total = spy.sum(terms)
   (spy, total)
+}
+
+// A log-sum-exp is one primitive, however many terms it has, or a constant if it has none.
+pub fn log_sum_exp(edit spy: Spy, terms: [Named]) -> Named {
+  spec values = terms.map(term => term.primal)
+  claim if terms.is_empty() {
+    identical(spy, old spy) and result.id == 0
+  } else {
+    is_one_call(old spy, spy, result, terms.map(term => (term.id, share_of(term.primal, values))))
+  }
+
+  spy.log_sum_exp(terms)
+}
+
+spec fn share_of(term: F64, terms: [F64]) -> F64 {
+  if not largest(terms).is_finite() { return F64.nan() }
+  (term - largest(terms)).exp() / (1.0 + total_of(weights_of(terms)).less_one())
 }

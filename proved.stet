@@ -75,6 +75,17 @@ pub fn sum_value<M: Mode>(edit m: M, terms: [M.Number]) -> F64 {
   m.sum(terms).value()
 }
 
+// A program's claim has log-sum-exp's formula. These say what comes of it.
+pub fn log_sum_exp_value<M: Mode>(edit m: M, terms: [M.Number]) -> F64 {
+  spec has_nan = terms.any(term => term.value().is_nan())
+  spec has_infinity = terms.any(term => term.value() == F64.infinity())
+  claim if has_nan { result.is_nan() }
+  claim if has_infinity and not has_nan { result == F64.infinity() }
+  claim if terms.all(term => term.value() == -F64.infinity()) { result == -F64.infinity() }
+
+  m.log_sum_exp(terms).value()
+}
+
 // Each slope is the chain rule's, to the last bit, for any trace and so for any function.
 
 pub fn derivative_slope(trace: [Call], at: F64, output: Size) -> F64 {

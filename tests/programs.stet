@@ -2,7 +2,8 @@
 // A program's numbers are its inputs, followed by the result of each step, and all are outputs.
 
 import ../autodiff { Mode, Scalar }
-import ./operations { Operation, apply, plain_log_sum_exp, plain_value }
+import ../log_sum_exp_formula { plain_log_sum_exp }
+import ./operations { Operation, apply, plain_value }
 
 // Each Size is the position of an earlier number. `branch` gives its second if its first is
 // positive, and otherwise its third. `custom` is a user's primitive, a * b + c, and `curved` is the
