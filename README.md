@@ -38,11 +38,43 @@ demo/curve_fit and demo/robot_arm. Build one with `stet build demo/robot_arm/mai
 
 ## Built-in functions
 - `constant`, `add`, `sub`, `mul`, `div`, `neg`, `square`, `sum`, and with a plain F64, `offset` and `scale`
-- `sqrt`, `pow`, `powi`, `exp`, `expm1`, `ln`, `log1p`
+- `sqrt`, `pow`, `powi`, `exp`, `expm1`, `ln`, `log1p`, `log_sum_exp`
 - `sin`, `cos`, `tan`, `asin`, `acos`, `atan`, `atan2`, `sinh`, `cosh`, `tanh`
 - `abs`, `hypot`, `min`, `max`
 
 Branch and loop on `x.value()`, and only the path that's taken is differentiated.
+
+## Log-sum-exp
+`log_sum_exp(terms)` is ln(exp(x1) + … + exp(xn)), as a single step. Finite terms of any size give a finite
+value. For ln(1 + exp(x)), write `m.log_sum_exp([m.constant(0.0), x])`.
+
+```stet
+// Cross-entropy: minus the logarithm of the probability that the scores give the right class.
+fn loss<M: Mode>(edit m: M, scores: [M.Number], label: Size) -> M.Number {
+  m.sub(m.log_sum_exp(scores), scores[label])
+}
+
+test "a classifier's loss" {
+  // The first two classes are equally likely, and the third is masked out.
+  scores = [1000.0, 1000.0, -F64.infinity()]
+  found = autodiff.hessian((edit m, xs) => loss(edit m, xs, 0), scores)
+  expect found.value.is_near(F64(2).ln(), 1e-12)
+  expect found.slopes == [-0.5, 0.5, 0.0]
+  expect found.rows == [[0.25, -0.25, 0.0], [-0.25, 0.25, 0.0], [0.0, 0.0, 0.0]]
+}
+```
+
+- A term's partial is its *share*: its exponential over the sum of them all. The shares add up to 1, up to
+  rounding. A tie is no kink, and one number can be several of the terms.
+- A second partial is minus the product of two terms' shares, plus the share itself if they're the same term.
+  Rounding is relative to the larger part, so ln(1 + exp(x)) has the second derivative 0 at 40, and not 4e-18.
+- The value is the largest term plus a logarithm, and its rounding is relative to the larger of those. A share
+  is an F64, so it loses digits if its term is more than 708 below the value, and is 0 from about 745.
+- Beside a finite term, minus infinity has a share of 0. That doesn't hide a slope that the term is missing, so
+  mask with a constant or an input, and not with the logarithm of an input that's 0.
+- The value is NaN if any term is. Otherwise it's infinity if any term is, and minus infinity if all are. In
+  these three cases, derivatives of both orders through it are NaN.
+- An empty list gives the constant minus infinity.
 
 ## A primitive of your own
 Give its value, and pair each operand with its partial derivative. It then works in every mode.
@@ -196,11 +228,16 @@ bench/, in evaluations, over several runs on one machine.
 A Hessian's product takes about four to six times a gradient's time, and twice its memory. A Hessian takes
 less than a product's time for each input, and a product's memory besides the matrix.
 
+`log_sum_exp` takes time and memory in proportion to its terms, even in a product. It makes a list of their
+shares in every mode, so its plain evaluation takes up to twice as long as a simple loop by hand.
+
 ## What's checked
 **Proved,** of the calls that return
 - *Values.* All seven calls return exactly the values that F64's own arithmetic gives, for any sequence of
   built-in functions, constants, branches and sample primitives. Any primitive has the value that you give
-  it, in every mode (proved.stet). But `min` and `max` count 0 and -0 as a tie.
+  it, in every mode (proved.stet). But `min` and `max` count 0 and -0 as a tie. A log-sum-exp's arithmetic is
+  written out in log_sum_exp_formula.stet. It's NaN if any term is, and otherwise infinity if any is, and minus
+  infinity if all are or there are none.
 - *The chain rule.* For any sequence of constants and primitives, with any operands and partials, each slope
   from `derivative`, `gradient` and the Jacobians is the chain rule's sum, worked out in F64s, to the last bit
   (proved.stet, chain_rule.stet). So is each step of a Dual that you made, and each sweep of your own Tape.
@@ -215,6 +252,7 @@ less than a product's time for each input, and a product's memory besides the ma
   partials.stet. But `sum` is one for each term, and `min` and `max` return an operand as it is, unless
   either is NaN. A quotient or a power is two, with the factors that are listed there, if the partial for its
   divisor or base is beyond 2^1000 or 2^-1000, and that operand, the value and any exponent are normal floats.
+  A log-sum-exp of no terms is a constant.
 - *Cost.* A gradient runs your function once, and sweeps once, with one step for each link on the tape. A
   reverse Jacobian sweeps once for each output. Recording a primitive adds at most one entry to the tape,
   and one link for each of its operands.
@@ -234,8 +272,8 @@ less than a product's time for each input, and a product's memory besides the ma
 - A claim can't speak of every closure. The step from sequences of primitives to your function, and from
   the mode in partials.stet to the others, rests on the types: generic code can do nothing else with a mode.
   `forward_jacobian` also needs your function to do the same thing at each call.
-- The formulas in partials.stet are the code's own, so that proof only shows that no operand is an
-  exception to them.
+- The formulas in partials.stet and log_sum_exp_formula.stet are the code's own, so those proofs only show
+  that no operand is an exception to them.
 - Nothing bounds the rounding or an underflow, or says that a slope isn't NaN.
 - The claims on cost count sweeps, steps and the tape's entries, and wouldn't see other work or memory.
 
@@ -245,6 +283,9 @@ less than a product's time for each input, and a product's memory besides the ma
   compared with scaling laws, logarithms or a few known answers.
 - That a quotient or a power never spoils a slope that's in range. Operands and slopes of every size are
   compared with products whose exponents can't overflow.
+- That finite terms give a finite log-sum-exp, whose shares add up to 1, since the prover can't bound `exp` or
+  `log1p`. Terms of every size are tried, and test/large.stet has a million. The random programs below compare
+  its value and both orders of partials with the textbook's.
 - That valid calls return, that rounding stays small, and that a slope is NaN only where it should be. Both
   modes are compared with the chain rule on random programs, which include kinks, branches and NaNs.
 - That second derivatives are the chain rule's, and NaN just where it has no answer, that a product agrees with

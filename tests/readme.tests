@@ -1,4 +1,4 @@
-// README.md's examples of second derivatives, as they're written there.
+// README.md's examples of second derivatives and log-sum-exp, as they're written there.
 
 import autodiff { Mode, Scalar }
 
@@ -43,3 +43,17 @@ test "a Newton step, and a standard error" {
 }
 
 expect autodiff.hessian_product(error, [0.0, 1.0], [1.0, -1.0]).product == [-8.0, -32.0]
+
+// Cross-entropy: minus the logarithm of the probability that the scores give the right class.
+fn loss<M: Mode>(edit m: M, scores: [M.Number], label: Size) -> M.Number {
+  m.sub(m.log_sum_exp(scores), scores[label])
+}
+
+test "a classifier's loss" {
+  // The first two classes are equally likely, and the third is masked out.
+  scores = [1000.0, 1000.0, -F64.infinity()]
+  found = autodiff.hessian((edit m, xs) => loss(edit m, xs, 0), scores)
+  expect found.value.is_near(F64(2).ln(), 1e-12)
+  expect found.slopes == [-0.5, 0.5, 0.0]
+  expect found.rows == [[0.25, -0.25, 0.0], [-0.25, 0.25, 0.0], [0.0, 0.0, 0.0]]
+}
