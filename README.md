@@ -234,48 +234,56 @@ shares in every mode, so its plain evaluation takes up to twice as long as a sim
 ## What's checked
 **Proved,** of the calls that return
 - *Values.* All seven calls return exactly the values that F64's own arithmetic gives, for any sequence of
-  built-in functions, constants, branches and sample primitives. Any primitive has the value that you give
-  it, in every mode (proved.stet). But `min` and `max` count 0 and -0 as a tie. A log-sum-exp's arithmetic is
-  written out in log_sum_exp_formula.stet. It's NaN if any term is, and otherwise infinity if any is, and minus
-  infinity if all are or there are none.
-- *The chain rule.* For any sequence of constants and primitives, with any operands and partials, each slope
-  from `derivative`, `gradient` and the Jacobians is the chain rule's sum, worked out in F64s, to the last bit
-  (proved.stet, chain_rule.stet). So is each step of a Dual that you made, and each sweep of your own Tape.
-  But if a partial is finite, not 0 and out of range, reverse mode works out that sum by wide.stet's
-  arithmetic, which is only tested.
-- *The modes agree.* Their two sums are equal when they're worked out exactly (laws.stet).
-- *Unused work.* Take away a partial that's on no path from an input to an output, and that slope stays the
-  same to the last bit. With no path at all, the slope is exactly 0 (laws.stet).
-- *Missing slopes.* A slope is finite or NaN. In both modes, it's NaN if any of its paths goes through a
-  step whose value is NaN, or whose partial isn't finite (laws.stet).
+  built-in functions, constants and branches, except that `min` and `max` count 0 and -0 as a tie. A primitive
+  of your own has the value that you give it, in every mode (proved.stet).
+- *Log-sum-exp's value.* It's the formula in log_sum_exp_formula.stet. It's NaN if any term is, and otherwise
+  infinity if any is, and minus infinity if all are or there are none (proved.stet).
+- *The chain rule.* For any sequence of constants and primitives, each slope is the chain rule's sum, worked
+  out in F64s, to the last bit (proved.stet, chain_rule.stet). That also holds for each step of your own Dual,
+  and each sweep of your own Tape. But if a partial is finite, not 0 and out of range, reverse mode uses
+  wider arithmetic, which is only tested (wide.stet).
+- *The modes agree before rounding.* Forward and reverse mode's sums are equal in exact arithmetic (laws.stet).
+- *Unused work.* A step that's on no path from an input to an output can't change that slope, even by a bit.
+  With no path at all, the slope is exactly 0 (laws.stet).
+- *Missing slopes.* A slope is finite or NaN. In both modes, it's NaN if it comes through a step whose value
+  is NaN, or whose partial isn't finite (laws.stet). An infinite value isn't enough: `sqrt(x²)` overflows at
+  1e160, and gets the slope 0.
 - *Built-in functions.* For all operands, each is one primitive whose first partials are the formulas in
-  partials.stet. But `sum` is one for each term, and `min` and `max` return an operand as it is, unless
-  either is NaN. A quotient or a power is two, with the factors that are listed there, if the partial for its
-  divisor or base is beyond 2^1000 or 2^-1000, and that operand, the value and any exponent are normal floats.
-  A log-sum-exp of no terms is a constant.
-- *Cost.* A gradient runs your function once, and sweeps once, with one step for each link on the tape. A
-  reverse Jacobian sweeps once for each output. Recording a primitive adds at most one entry to the tape,
-  and one link for each of its operands.
-- *Foreign numbers.* An operation passes on the mark that says which run each operand came from. A slope is
-  only read from a Dual with the right mark (forward.stet), and a tape only records or sweeps numbers that
-  have its own (reverse.stet). That two runs' marks differ is only tested.
+  partials.stet, with these exceptions:
+  - `sum` is one for each term, and a log-sum-exp of no terms is a constant.
+  - `min` and `max` return an operand as it is, unless either is NaN.
+  - A quotient or a power is two if the partial for its divisor or base is beyond 2^1000 or 2^-1000, and that
+    operand, the value and any exponent are normal floats.
+- *A gradient's cost.* It runs your function once, and sweeps the tape once, with one step for each recorded
+  partial. A reverse Jacobian sweeps once for each output. A primitive records at most one number, and one
+  partial for each operand.
+- *Numbers from another run.* A number carries a *mark* that says which run made it. A primitive never loses
+  an operand's mark, and a tape, even a Hessian's, only records or sweeps numbers that have its own.
+  `Dual.slope()` never reads a number that has a call's mark (forward.stet, reverse.stet, curved_tape.stet).
+  That each run gets a mark of its own, puts it on its inputs and checks its result for it is only tested.
 - *Hessians.* A Hessian is square, and symmetric to the last bit. No entry of it or of a product is
-  infinite, and an input whose slope is NaN has NaN on the diagonal (hessian.stet). For the slopes, each step
-  records what it would in a gradient, and it only takes numbers that have its call's mark (curved_tape.stet).
-  What the entries are is only tested.
-- *Their cost.* Both calls run your function once. A product then follows one direction, and a Hessian one for
-  each input. A direction adds up at most two terms for each link, and one for each recorded second partial. A
-  step records at most a link for each operand, and two second partials for each operand and each listed pair.
+  infinite, and an input whose slope is NaN has NaN on the diagonal (hessian.stet). That the entries are right
+  is only tested.
+- *A Hessian's cost.* `hessian` and `hessian_product` run your function once. Besides what it would in a
+  gradient, a step records at most three partials for each operand, and two for each pair that it lists. A
+  product then follows one direction, and a Hessian one for each input. A direction adds up at most two terms
+  for each of those partials.
 - No index or integer in the package goes out of range.
 
 **Where the proofs stop**
-- A claim can't speak of every closure. The step from sequences of primitives to your function, and from
-  the mode in partials.stet to the others, rests on the types: generic code can do nothing else with a mode.
-  `forward_jacobian` also needs your function to do the same thing at each call.
-- The formulas in partials.stet and log_sum_exp_formula.stet are the code's own, so those proofs only show
-  that no operand is an exception to them.
-- Nothing bounds the rounding or an underflow, or says that a slope isn't NaN.
-- The claims on cost count sweeps, steps and the tape's entries, and wouldn't see other work or memory.
+- The rules on slopes, from the chain rule to missing slopes, are proved of `derivative`, `gradient` and the
+  Jacobians. For `hessian` and `hessian_product`, each step is proved to record what it would in a gradient,
+  but the slopes that they return are only tested.
+- Nothing bounds the rounding or an underflow, or says that a slope isn't NaN. So the modes' answers can
+  differ, as "Rounding and range" shows.
+- The formulas in partials.stet and log_sum_exp_formula.stet are the code's own. The proofs show that the code
+  follows them for every operand, and not that they're the right formulas.
+- The claims are about sequences of steps, since they can't speak of every closure, and those in partials.stet
+  are about one mode, which just lists its calls. They carry over to your function and to the other modes
+  because generic code can do nothing else with a mode. `forward_jacobian` also needs your function to do the
+  same thing at each call.
+- The claims on cost count only what's listed above. They wouldn't see other work or memory, such as the two
+  sweeps that a Hessian or a product makes before it follows a direction.
 
 **Only tested**
 - That the built-in formulas are the right derivatives, and the rules for kinks and domains. Each function
