@@ -42,3 +42,45 @@ Its rules have their claims. I reworded them more plainly, and made these limits
 - The modes are proved to agree only before rounding, and an infinite value isn't a missing slope.
 - The checks on marks are proved, but not that each call marks its inputs and checks its result with its own mark.
 - The claims on the cost of `hessian` and `hessian_product` don't count the two sweeps that come before any direction.
+
+## 2027-01-07, at 6fd8454
+**No bug found.** I looked where the review above didn't: other builds, threads, long models, and speed.
+
+### What I tried
+- The tests as optimized code, JavaScript and Wasm, and a release. All pass, though the optimized and Wasm runs
+  leave out the tests that use tasks. README.md's examples pass in a project that added the package, and both
+  demos run.
+- An inner call that captures an outer number at the same point, in an optimized program, in 15 ways, such as on
+  another thread, core or task. Each was refused.
+- Six long models at two points each, against differences in 400-bit arithmetic: a pendulum, a mixture, a hidden
+  Markov model, a Cholesky factor, a recurrent network and a Kalman filter. Slopes were right to 1e-14 of the
+  largest, and Hessians and products to about 1e-11. They were the same on several threads, and the one that I
+  tried in a constant was too.
+- Putting back a copy of a tape in the middle of `hessian`, modes that wrap another, and slopes with respect to
+  numbers that aren't inputs.
+- The time of most built-in functions, and the memory of a million residuals.
+
+### Gaps for the owner to decide
+I saw each of these. The first two give a wrong number with no warning.
+1. **A slope with respect to the result of `max` or `min` is really its operand's.** On a Tape, take h = max(x, 0)
+   and y = 3h + x, and ask for `tape.slopes(y, [h, x])`. At 2 it gives [4, 4], where h's own slope is 3. At -2 it
+   panics, since h is then a constant. README.md says that `max` returns an operand as it is, and only promises
+   slopes for inputs. But the tests ask for other numbers' slopes, as would a user who inspects a network's layers.
+2. **A wrapping mode that edits a step's partials gets a wrong Hessian.** `pow(x, y)` at (1, 3) has
+   [[6, 1], [1, 0]]. If `primitive_with_curvature` drops the partials that are 0 before it hands the call on, that
+   becomes [[6, 0], [0, 0]], and if it reverses the list, [[0, 1], [1, 6]]. The slopes stay right. README.md
+   says to hand the call on, but not that the list has to be unchanged.
+3. **One reading at time 0 can make a whole fit's gradient NaN.** The Weibull curve exp(-(t / a)^b) is always 1
+   at t = 0, so its derivatives there are 0. With a = 2, the slope for a is NaN at b = 0.5, and the Hessian has a
+   NaN at b = 1 and 1.5. `sqrt(a t)` has a NaN slope at t = 0 too. That follows the rule on zero times an
+   infinite slope in NOTES.md, but a curve fitter's data often starts at 0.
+4. **`reverse_jacobian` takes two minutes for 100,000 residuals of 3 parameters,** each a + b exp(-t / c) - 1.
+   `forward_jacobian` takes 0.02 s. Each output's sweep covers the whole tape, as README.md's costs say, but
+   README.md also sends users there if their function draws a fresh batch.
+5. **Three of README.md's figures on speed were too low on this machine.** The times are a release build's.
+
+   | Cost | README.md says | Measured |
+   |-|-|-|
+   | Plain `log_sum_exp`, against a loop that finds the peak and adds the exponentials | Up to twice | 4.7 times for 2 terms, 3.8 for 10 and 3 for 1,000 |
+   | Plain `pow`, against F64's | As fast | 1.6 times |
+   | A product's memory, against a gradient's, for the sum of a million of those residuals | Twice | 2.9 times |
