@@ -1,5 +1,6 @@
 import autodiff {
-  CurvedTape, Gradient, Mode, Variable, forward_jacobian, gradient, hessian, hessian_product,
+  CurvedTape, Gradient, Mode, Variable, evaluate, forward_jacobian, gradient, hessian,
+  hessian_product,
 }
 import runtime
 import sim
@@ -70,4 +71,21 @@ pub fn expect_hessian(f: fn(edit CurvedTape, [Variable]) -> Variable, at: [F64],
     direction = List.filled_by(at.size, j => if j == i { 1.0 } else { 0.0 })
     expect are_right(hessian_product(f, at, direction).product, row)
   }
+}
+
+// A numerical function as a value, so that one check can run it in several modes.
+pub trait Function {
+  of<M: Mode>(self, edit m: M, xs: [M.Number]) -> M.Number uses nothing
+}
+
+// Checks the value and the slopes that each mode gives.
+pub fn expect_slopes(f: any Function, at: [F64], value: F64, slopes: [F64]) {
+  plain = evaluate((edit m, xs) => f.of(edit m, xs), at)
+  forward = forward_jacobian((edit m, xs) => [f.of(edit m, xs)], at)
+  backward = gradient((edit m, xs) => f.of(edit m, xs), at)
+  curved = hessian((edit m, xs) => f.of(edit m, xs), at)
+  expect if value.is_finite() { is_right(plain, value) } else { is_same(plain, value) }
+  expect are_identical([forward.values[0], backward.value, curved.value], [plain; 3])
+  expect are_right(forward.rows[0], slopes) and are_right(backward.slopes, slopes)
+  expect are_right(curved.slopes, slopes)
 }
