@@ -10,17 +10,34 @@ import ./tests/operations { Operation, apply }
 import ./tests/spy { Named, Spy }
 
 // Each function but min and max is one primitive, and returns its result. A quotient or a power
-// whose partial is extreme is two.
+// whose partial is extreme is two, and a step that a constant 0 cancels is none.
 pub fn built_in(edit spy: Spy, operation: Operation, a: Named, b: Named) -> Named {
   require operation is not :min | :max
 
   spec partials = paired(a, b, partials_of(operation, a.primal, b.primal))
   claim match split_of(operation, a.primal, b.primal) {
+    _ if is_cancelled(operation, a, b) => is_no_call(old spy, spy, result)
     some(split) => is_two_calls(old spy, spy, result, partials, split)
     none => is_one_call(old spy, spy, result, partials)
   }
 
   apply(edit spy, operation, a, b)
+}
+
+// A constant 0 times a finite number, divided by one, or raised to its power, where that's 0.
+spec fn is_cancelled(operation: Operation, a: Named, b: Named) -> Bool {
+  (is_a_zero, is_b_zero) = (a.id == 0 and a.primal == 0.0, b.id == 0 and b.primal == 0.0)
+  a.primal.is_finite() and b.primal.is_finite() and match operation {
+    :mul => is_a_zero or is_b_zero
+    :div => is_a_zero and b.primal != 0.0
+    :pow => is_a_zero and a.primal.pow(b.primal) == 0.0
+    else => false
+  }
+}
+
+// The result is a constant, which no operand has a part in.
+spec fn is_no_call(before: Spy, after: Spy, returned: Named) -> Bool {
+  identical(after, before) and returned.id == 0
 }
 
 spec fn is_one_call(before: Spy, after: Spy, returned: Named, partials: [(Int, F64)]) -> Bool {
@@ -166,7 +183,11 @@ pub fn offset(edit spy: Spy, x: Named, amount: F64) -> Named {
 }
 
 pub fn scale(edit spy: Spy, x: Named, factor: F64) -> Named {
-  claim is_one_call(old spy, spy, result, [(x.id, factor)])
+  claim if factor == 0.0 and x.primal.is_finite() {
+    is_no_call(old spy, spy, result)
+  } else {
+    is_one_call(old spy, spy, result, [(x.id, factor)])
+  }
 
   spy.scale(x, factor)
 }
@@ -196,7 +217,7 @@ pub fn sum(terms: [Named]) -> (Spy, Named) {
 pub fn log_sum_exp(edit spy: Spy, terms: [Named]) -> Named {
   spec values = terms.map(term => term.primal)
   claim if terms.is_empty() {
-    identical(spy, old spy) and result.id == 0
+    is_no_call(old spy, spy, result)
   } else {
     is_one_call(old spy, spy, result, terms.map(term => (term.id, share_of(term.primal, values))))
   }

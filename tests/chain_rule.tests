@@ -94,6 +94,7 @@ fn Worked.push(edit self, step: Step) {
   value = plain_step(step, @values)
   partials: List<(Size, F64)> = match step {
     :constant(_) => []
+    :built_in(operation, a, b) if value == 0.0 and @cancels(operation, a, b) => []
     :built_in(operation, a, b) => textbook_partials(operation, a, b, @values)
     :log_sum_exp(terms) => textbook_shares(terms, @values)
     :branch(test, a, b) => [(if @values[test] > 0.0 { a } else { b }, 1.0)]
@@ -105,6 +106,21 @@ fn Worked.push(edit self, step: Step) {
   @partials.push(if is_undefined { partials.map(((at, _)) => (at, F64.nan())) } else { partials })
   @values.push(value)
   @program.push(step)
+}
+
+// Whether it's a constant 0 times a finite number, divided by one, or raised to its power.
+fn Worked.cancels(self, operation: Operation, a: Size, b: Size) -> Bool {
+  is_pair = @values[a].is_finite() and @values[b].is_finite()
+  is_pair and match operation {
+    :mul => @is_constant_zero(a) or @is_constant_zero(b)
+    :div | :pow => @is_constant_zero(a)
+    else => false
+  }
+}
+
+fn Worked.is_constant_zero(self, number: Size) -> Bool {
+  @values[number] == 0.0
+    and every input in 0..@inputs.size { @path_products(input, number).is_empty() }
 }
 
 // The chain rule: each path from an input to an output adds the product of the partials along it.
@@ -124,11 +140,13 @@ fn random_step(edit rng: random.Rng, numbers: Size) -> Step {
   // Favoring recent numbers makes for long chains.
   a = numbers - 1 - rng.below(min(numbers, 3))
   (b, c) = (rng.below(numbers), rng.below(numbers))
-  match rng.below(11) {
+  match rng.below(13) {
     0 => :constant(random_number(edit rng))
     1 => :branch(c, a, b)
     2 => if rng.below(2) == 0 { :custom(a, b, c) } else { :curved(a, b, c) }
     3 => :log_sum_exp([b, a, c, rng.below(numbers)][..rng.below(5)].map(at => Size(at)))
+    4 => :constant(0.0)
+    5 => :built_in([Operation.mul, :div, :pow][rng.below(3)], a, b)
     else => :built_in(Operation.all[rng.below(Operation.all.size)], a, b)
   }
 }
@@ -234,6 +252,7 @@ fn textbook_second_partials(
 
 fn Worked.second_partials(self, number: Size) -> SecondPartials {
   operands = @partials[number].map(((at, _)) => at)
+  if operands.is_empty() { return [] }
   unknown = operands.flat_map(i => operands.map(j => (i, j, F64.nan())))
   match @program[number - @inputs.size] {
     :constant(_) | :branch(_, _, _) => []

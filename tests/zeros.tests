@@ -2,6 +2,7 @@
 
 import autodiff { Mode, hessian }
 import ./helpers { Function, expect_hessian, expect_slopes, is_right }
+import ./operations { Operation, apply, plain_value }
 
 const nan = F64.nan()
 
@@ -89,4 +90,37 @@ test "a constant 0 cancels nothing if the result isn't 0" {
   )
 
   expect_slopes(f, [x], value, [nan])
+}
+
+// The root of a 0 that's combined with an operation's result, plus z.
+data Cancelled { role: Role, zero: F64, operation: Operation }
+
+Cancelled is Function {
+  fn of<M: Mode>(self, edit m: M, xs: [M.Number]) -> M.Number {
+    number = apply(edit m, @operation, xs[0], xs[1])
+    m.add(m.sqrt(combined(edit m, @role, m.constant(@zero), number)), xs[2])
+  }
+}
+
+test "no finite number that a constant 0 cancels can spoil a derivative" (a: F64, b: F64) {
+  for operation in Operation.all {
+    number = plain_value(operation, a, b)
+    for role in Role.all {
+      is_cancelled = number.is_finite() and match role {
+        :dividend => number != 0.0
+        :base => number > 0.0
+        else => true
+      }
+
+      for zero in [0.0, -0.0] {
+        (f, at) = (Cancelled { role, zero, operation }, [a, b, 3.0])
+        if is_cancelled {
+          expect_slopes(f, at, 3.0, [0.0, 0.0, 1.0])
+          expect_hessian((edit m, xs) => f.of(edit m, xs), at, [0.0; 9])
+        } else {
+          expect hessian((edit m, xs) => f.of(edit m, xs), at).slopes[..2].any(x => x.is_nan())
+        }
+      }
+    }
+  }
 }
