@@ -7,7 +7,8 @@ None.
 1. Differentiating my function never changes its value. Both modes return what plain evaluation gives.
 2. A derivative is what I'd get from the chain rule by hand, up to rounding and within F64's range,
    even through a primitive of my own.
-3. Forward and reverse modes give me the same derivatives and the same Jacobian, to that same extent.
+3. Forward and reverse modes give me the same derivatives and the same Jacobian, to that same extent. They
+   also agree on where there's no derivative.
 4. A reverse gradient costs me a constant multiple of one evaluation, however many inputs I have, and
    its memory is proportional to the operations recorded.
 5. Only the branch that my function takes counts. Work whose result it doesn't use can't change or
@@ -33,11 +34,15 @@ None.
     whatever caused it.
 15. Finite terms, however large or small, give a finite log-sum-exp, with shares that add up to 1, up to
     rounding.
+16. A finite number that a constant 0 cancels can't spoil a derivative.
 
 ## Other rules
-- Zero times an infinite slope is NaN. So `sqrt(x * x)` has no slope at 0, where `abs` and `hypot` do.
+- Zero times an infinite slope is NaN, unless a constant 0 cancels the number. So `sqrt(x * x)` has no slope
+  at 0, where `abs` and `hypot` do.
+- A number that a constant 0 cancels isn't refused for coming from another run, just as one that `max` passes
+  over isn't. Only its value is used.
 - A constant isn't differentiated or recorded, and nor is an operation on constants alone. A `Dual` whose
-  rate is 0 is a constant.
+  rate is 0 is a constant, so if its value is 0 too, it cancels like any constant 0.
 - An output that wasn't made from an input has a slope of exactly 0 with respect to it.
 - `pow` has a slope for a negative base if the exponent is whole, but none with respect to that exponent.
   At a base of 0, its slope with respect to a positive exponent is 0. To the power 0, its slope with

@@ -109,6 +109,8 @@ expect autodiff.gradient(drag, [3.0, 5.0]).slopes == [25.0, 30.0]
   other calls ignore the list.
 - A Mode of your own only needs `constant` and `primitive`. If it wraps another, also define
   `primitive_with_curvature` to hand that call on, or else every step's second partials are unknown.
+  If its numbers are a type of your own, define `is_known_constant` beside their `value`, or else only a
+  plain 0 cancels a number.
 
 ## Second derivatives
 `hessian` gives the whole matrix, which is exactly symmetric. `hessian_product` gives the matrix times a
@@ -184,6 +186,10 @@ anywhere else, write `m.constant(x.value())`. Most mistakes cause a panic, and t
 - Outside a function's domain, its value is what F64 gives, such as NaN, and nothing fails.
 - A derivative is finite or NaN. It's NaN if it passes through a step whose value is NaN, such as
   `ln(-1)`, or whose slope isn't finite, such as `sqrt(0)`. Work that the output doesn't use has no effect.
+- A constant 0 times a number, divided by it or raised to its power is a constant, if the number is finite and
+  the result is 0. So is a finite number that's scaled by a plain 0. The number is unused work there, so a
+  reading at t = 0 adds nothing to the derivatives of `exp(-(t / a)^b)`. An input isn't a constant 0, and nor is
+  a number that depends on one, so `sqrt(xy)` at (0, 2) has NaN for both slopes.
 - A second derivative is finite or NaN too. It's NaN if the chain rule for it uses a partial, first or second,
   that's unknown or isn't finite, and other entries are unharmed. So `sqrt(x) + y²` at (0, 3) has
   `[[NaN, 0], [0, 2]]`, since a sum has no second partials. A product has only its mixed one.
@@ -251,6 +257,8 @@ shares in every mode, so its plain evaluation takes up to twice as long as a sim
 - *Built-in functions.* For all operands, each is one primitive whose first partials are the formulas in
   partials.stet, with these exceptions:
   - `sum` is one for each term, and a log-sum-exp of no terms is a constant.
+  - A step in which a constant 0 cancels a finite number is a constant. In both modes, a primitive is a constant
+    just if all its operands are. That no input is one is only tested.
   - `min` and `max` return an operand as it is, unless either is NaN.
   - A quotient or a power is two if the partial for its divisor or base is beyond 2^1000 or 2^-1000, and that
     operand, the value and any exponent are normal floats.

@@ -21,6 +21,10 @@ pub trait Scalar {
   // The number as plain evaluation has it. Compare values to choose a branch. No derivative passes
   // through a value, so to compute with one, use `Mode.primitive`.
   value(self) -> F64 uses nothing
+
+  // Whether the number is known to depend on no input, so that a 0 can cancel what it multiplies.
+  // It's for the built-in functions. Don't branch on it, since plain numbers never know.
+  is_known_constant(self) -> Bool uses nothing { false }
 }
 
 // A way to run a numerical function. Every built-in function is written in terms of these members,

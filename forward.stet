@@ -61,6 +61,7 @@ fn refuse_foreign_dual() -> never { panic("this Dual belongs to another call") }
 
 pub Dual is Scalar {
   fn value(self) -> F64 { @primal }
+  fn is_known_constant(self) -> Bool { @mark is none }
 }
 
 // The mode whose numbers are Duals.
@@ -73,6 +74,7 @@ pub Forward is Mode {
 
   fn primitive(edit self, value: F64, partials: [(Dual, F64)]) -> Dual {
     claim identical(result.raw_rate(), chained_rate(value, partials))
+    claim result.is_known_constant() == partials.all(((operand, _)) => operand.is_known_constant())
 
     // No operation can lose a mark, so a check of the output covers all that it was made from.
     claim every (operand, _) in partials { operand.belongs_to(result.mark) }

@@ -12,6 +12,12 @@ inline fn Mode.by_rule(
   @primitive_with_curvature(value, partials, Curvature { second_partials: :by_rule(rule) })
 }
 
+// Whether `zero` is a constant 0 that cancels `other`, in a step that has this value. The value is
+// then 0 wherever `other` moves nearby, so it's a constant, and `other` is unused work.
+fn cancels<N: Scalar>(zero: N, other: N, value: F64) -> Bool {
+  value == 0.0 and zero.value() == 0.0 and zero.is_known_constant() and other.value().is_finite()
+}
+
 pub fn Mode.add(edit self, a: Self.Number, b: Self.Number) -> Self.Number {
   @curved_primitive(a.value() + b.value(), [(a, 1.0), (b, 1.0)], [])
 }
@@ -21,12 +27,16 @@ pub fn Mode.sub(edit self, a: Self.Number, b: Self.Number) -> Self.Number {
 }
 
 pub fn Mode.mul(edit self, a: Self.Number, b: Self.Number) -> Self.Number {
-  @curved_primitive(a.value() * b.value(), [(a, b.value()), (b, a.value())], [(0, 1, 1.0)])
+  product = a.value() * b.value()
+  if cancels(a, b, product) or cancels(b, a, product) { return @constant(product) }
+  @curved_primitive(product, [(a, b.value()), (b, a.value())], [(0, 1, 1.0)])
 }
 
 pub fn Mode.div(edit self, a: Self.Number, b: Self.Number) -> Self.Number {
-  // The textbook's -a / b² would overflow or underflow long before the slope itself does.
   quotient = a.value() / b.value()
+  if cancels(a, b, quotient) { return @constant(quotient) }
+
+  // The textbook's -a / b² would overflow or underflow long before the slope itself does.
   by_b = @split_if_extreme(b, -1.0, quotient, -quotient / b.value())
   @by_rule(quotient, [(a, 1.0 / b.value()), by_b], :quotient(a.value(), b.value()))
 }
@@ -40,9 +50,11 @@ pub fn Mode.offset(edit self, x: Self.Number, amount: F64) -> Self.Number {
   @curved_primitive(x.value() + amount, [(x, 1.0)], [])
 }
 
-// Multiplies x by a plain number.
+// Multiplies x by a plain number. A factor of 0 cancels a finite x, as a constant 0 does.
 pub fn Mode.scale(edit self, x: Self.Number, factor: F64) -> Self.Number {
-  @curved_primitive(x.value() * factor, [(x, factor)], [])
+  product = x.value() * factor
+  if factor == 0.0 and x.value().is_finite() { return @constant(product) }
+  @curved_primitive(product, [(x, factor)], [])
 }
 
 pub fn Mode.square(edit self, x: Self.Number) -> Self.Number {
@@ -82,6 +94,7 @@ pub fn Mode.powi(edit self, x: Self.Number, exponent: Int) -> Self.Number {
 pub fn Mode.pow(edit self, base: Self.Number, exponent: Self.Number) -> Self.Number {
   (x, y) = (base.value(), exponent.value())
   power = x.pow(y)
+  if cancels(base, exponent, power) { return @constant(power) }
 
   // 0 to any positive power is 0, where the formula would give 0 times infinity.
   by_exponent = if x == 0.0 and y > 0.0 { 0.0 } else { power * x.ln() }

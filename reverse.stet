@@ -27,6 +27,7 @@ fn extended(history: History, a: u64, b: u64) -> History {
 
 pub Variable is Scalar {
   fn value(self) -> F64 { @primal }
+  fn is_known_constant(self) -> Bool { @position is none }
 }
 
 // The partial derivative of the number at position `target` with respect to one of its operands.
@@ -100,6 +101,7 @@ pub Tape is Mode {
     claim identical(@edges(), old @edges() + added)
     claim result.node() == if added.is_empty() { none } else { old @size() }
     claim @size() == old @size() + if added.is_empty() { 0 } else { 1 }
+    claim result.is_known_constant() == partials.all(((operand, _)) => operand.is_known_constant())
 
     // Its operands and its result all have this tape's mark, whatever their hashes are.
     claim every (operand, _) in partials { operand.belongs_to(@mark) }

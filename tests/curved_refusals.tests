@@ -69,7 +69,7 @@ fn flat(edit m: CurvedTape, kind: Flat, x: Variable) -> Variable {
   match kind {
     :square => m.square(x)
     :cube => m.powi(x, 3)
-    :linear => m.scale(x, 0.0)
+    :linear => m.curved_primitive(0.0, [(x, 0.0)], [])
     :unknown => m.primitive(0.0, [(x, 0.0)])
     :curved(partial) => m.curved_primitive(0.0, [(x, 0.0)], [(0, 0, partial)])
   }

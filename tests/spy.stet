@@ -8,6 +8,7 @@ pub data Named { primal: F64, id: Int }
 
 pub Named is Scalar {
   fn value(self) -> F64 { @primal }
+  fn is_known_constant(self) -> Bool { @id == 0 }
 }
 
 // Has the operands and partials of each primitive so far.

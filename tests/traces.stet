@@ -1,7 +1,7 @@
 // All that a function can do with a mode is to call `constant` and `primitive`, since the built-in
 // functions are written in terms of those. So any run of any function, whatever its branches and
 // loops, is a list of such calls, which is its trace. Its numbers are its inputs, followed by the
-// result of each call.
+// result of each call. The modes agree on values and on what's a constant, so they get one trace.
 
 import ../autodiff { Dual, Forward, Mode, Tape, Variable, chained_rate }
 import ../chain_rule { Edge, backward, edges_to, forward, narrowed, rounded, widely_rounded }

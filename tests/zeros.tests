@@ -1,6 +1,6 @@
 // A constant 0 cancels a finite number that it multiplies, is divided by or is raised to.
 
-import autodiff { Mode, hessian }
+import autodiff { Dual, Forward, Mode, Scalar, Tape, hessian }
 import ./helpers { Function, expect_hessian, expect_slopes, is_right }
 import ./operations { Operation, apply, plain_value }
 
@@ -123,4 +123,57 @@ test "no finite number that a constant 0 cancels can spoil a derivative" (a: F64
       }
     }
   }
+}
+
+// The root of a 0 that comes from the first input, combined with the second.
+data FromInput { role: Role }
+
+FromInput is Function {
+  fn of<M: Mode>(self, edit m: M, xs: [M.Number]) -> M.Number {
+    m.sqrt(combined(edit m, @role, m.offset(xs[0], -1.0), xs[1]))
+  }
+}
+
+test "nor is a 0 that depends on an input a constant" {
+  role = each(Role.first_factor, :second_factor, :dividend, :base)
+  expect_slopes(FromInput { role }, [1.0, 2.0], 0.0, [nan, nan])
+}
+
+test "a cancelled step keeps the sign of its 0, and isn't recorded" {
+  var tape = Tape()
+  x = tape.input(3.0)
+  zero = combined(edit tape, each(Role.all), tape.constant(-0.0), x)
+  expect zero.value().bits() == F64(-0.0).bits() and tape.size() == 1
+}
+
+test "a Dual whose rate is 0 is a constant 0 too" {
+  var forward = Forward {}
+  root = Example.root_of_product.of(edit forward, [Dual(0.0, rate: 0.0), Dual(2.0, rate: 1.0)])
+  expect root.slope() == 0.0
+}
+
+// A user's mode, whose numbers don't tell the built-in functions which are constants.
+data Counter { steps: Int = 0 }
+data Counted { primal: F64 }
+
+Counted is Scalar {
+  fn value(self) -> F64 { @primal }
+}
+
+Counter is Mode {
+  Number = Counted
+
+  fn constant(self, value: F64) -> Counted { Counted { primal: value } }
+
+  fn primitive(edit self, value: F64, _partials: [(Counted, F64)]) -> Counted {
+    @steps += 1
+    Counted { primal: value }
+  }
+}
+
+test "in a mode that doesn't know its constants, only a plain 0 cancels a number" {
+  var counter = Counter {}
+  role = each(Role.all)
+  _ = combined(edit counter, role, counter.constant(0.0), counter.constant(2.0))
+  expect counter.steps == if role == :plain_factor { 0 } else { 1 }
 }
