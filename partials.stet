@@ -226,6 +226,7 @@ pub fn log_sum_exp(edit spy: Spy, terms: [Named]) -> Named {
 }
 
 spec fn share_of(term: F64, terms: [F64]) -> F64 {
+  if terms.all(other => other == -F64.infinity()) { return 0.0 }
   if not largest(terms).is_finite() { return F64.nan() }
   (term - largest(terms)).exp() / (1.0 + total_of(weights_of(terms)).less_one())
 }

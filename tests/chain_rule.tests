@@ -65,9 +65,11 @@ fn checked_log_sum_exp(terms: [F64]) -> F64 {
   found
 }
 
-// Each term's exponential over the sum of them all. A sum that's 0 or isn't finite has no shares.
+// Each term's exponential over the sum of them all. Those of a sum that's 0 are 0, and one that
+// isn't finite has none.
 fn textbook_shares(terms: [Size], values: [F64]) -> List<(Size, F64)> {
   total = terms.sum(at => values[at].exp())
+  if total == 0.0 { return terms.map(at => (at, 0.0)) }
   terms.map(at => (at, if total.is_finite() { values[at].exp() / total } else { F64.nan() }))
 }
 

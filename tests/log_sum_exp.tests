@@ -99,9 +99,8 @@ test "minus infinity masks a term out of a log-sum-exp" {
   expect_shares([-1e308, -infinity], -1e308, [1.0, 0.0])
 }
 
-test "a log-sum-exp that isn't finite has no derivatives of either order" {
+test "a log-sum-exp that's infinity or NaN has no derivatives of either order" {
   (a, b, value) = each(
-    (-infinity, -infinity, -infinity),
     (infinity, 1.0, infinity),
     (infinity, infinity, infinity),
     (infinity, -infinity, infinity),
@@ -223,6 +222,7 @@ fn beside_square<M: Mode>(edit m: M, xs: [M.Number]) -> M.Number {
 }
 
 test "an infinite log-sum-exp spoils only the entries that come through it" {
-  at = [each(infinity, -infinity), -infinity, 3.0]
-  expect_hessian(beside_square, at, [nan, nan, 0.0, nan, nan, 0.0, 0.0, 0.0, 2.0])
+  (first, entry) = each((infinity, nan), (-infinity, 0.0))
+  at = [first, -infinity, 3.0]
+  expect_hessian(beside_square, at, [entry, entry, 0.0, entry, entry, 0.0, 0.0, 0.0, 2.0])
 }

@@ -1,6 +1,7 @@
 // Masking every term of a log-sum-exp is like having none.
 
-import autodiff { Mode }
+import autodiff { Mode, hessian }
+import random
 import ./helpers { Function, expect_hessian, expect_slopes }
 
 const nan = F64.nan()
@@ -45,4 +46,49 @@ test "masking every term doesn't hide a slope that one is missing" {
 test "a temperature has a slope only if the mask comes after the division" {
   expect_slopes(Example.masked_first, [2.0], 0.5, [nan])
   expect_slopes(Example.masked_last, [2.0], 0.5, [-0.25])
+}
+
+const states = 3
+
+// A hidden Markov model, whose inputs are the scores of the moves from each state to each.
+// `is_open` says which of those can be made at each time. The others are masked, or else left out.
+data Model { is_open: List<List<Bool>>, masks: Bool }
+
+Model is Function {
+  fn of<M: Mode>(self, edit m: M, xs: [M.Number]) -> M.Number {
+    // The first input is also the score of a path that's always open, so the total is finite.
+    var scores = List<M.Number?>.filled(states, m.constant(0.0))
+    for is_open in @is_open {
+      earlier = scores
+      scores = List.filled_by(states, to => {
+        var terms = List<M.Number>()
+        for from, score in earlier {
+          move = from * states + to
+          term = m.add(score else continue, xs[move])
+          if is_open[move] {
+            terms.push(term)
+          } else if @masks {
+            terms.push(m.offset(term, -infinity))
+          }
+        }
+
+        if terms.is_empty() { none } else { some(m.log_sum_exp(terms)) }
+      })
+    }
+
+    m.log_sum_exp([xs[0]] + scores.filter_map(score => score))
+  }
+}
+
+test "masking any of a model's moves is the same as leaving them out" (seed: u32) {
+  var rng = random.new(seed)
+  at = List.filled_by(states * states, _ => 4.0 * rng.float() - 2.0)
+  is_open = List.filled_by(1 + rng.below(4), _ => at.map(_ => rng.below(5) < 2))
+  (masked, pruned) = (Model { is_open, masks: true }, Model { is_open, masks: false })
+
+  expected = hessian((edit m, xs) => pruned.of(edit m, xs), at)
+  entries = expected.rows.flat_map(row => row)
+  expect (expected.slopes + entries).all(x => x.is_finite())
+  expect_slopes(masked, at, expected.value, expected.slopes)
+  expect_hessian((edit m, xs) => masked.of(edit m, xs), at, entries)
 }
