@@ -60,6 +60,6 @@ None.
   exponent is above 1.
 - A rate that isn't finite gives NaN wherever its input's column has a term, and leaves the rest alone.
 - A primitive's pairs are checked even if its operands are constants, or its result isn't used.
-- A log-sum-exp's share of 0 is still a partial, and has second partials of 0. So masking a term doesn't hide
-  a slope that it's missing, as `ln(x)` is at 0.
+- A log-sum-exp's share of 0 is still a partial, and has second partials of 0. So masking a term, or all of
+  them, doesn't hide a slope that it's missing, as `ln(x)` is at 0.
 - A log-sum-exp of one term is a step like any other. That of none isn't, so a Mode of your own sees no primitive.

@@ -70,10 +70,13 @@ test "a classifier's loss" {
   Rounding is relative to the larger part, so ln(1 + exp(x)) has the second derivative 0 at 40, and not 4e-18.
 - The value is the largest term plus a logarithm, and its rounding is relative to the larger of those. A share
   is an F64, so it loses digits if its term is more than 708 below the value, and is 0 from about 745.
-- Beside a finite term, minus infinity has a share of 0. That doesn't hide a slope that the term is missing, so
-  mask with a constant or an input, and not with the logarithm of an input that's 0.
-- The value is NaN if any term is. Otherwise it's infinity if any term is, and minus infinity if all are. In
-  these three cases, derivatives of both orders through it are NaN.
+- Minus infinity masks a term, which then has a share of 0, and second partials of 0. If all terms are masked,
+  as for an unreachable state of a hidden Markov model, the value is minus infinity and every share is 0.
+- A mask doesn't hide a slope that the term is missing, so mask with a constant or an input, and not with the
+  logarithm of an input that's 0. **Mask last:** dividing a masked score by a temperature gives NaN for the
+  temperature's slope, so divide first, and then add minus infinity.
+- The value is NaN if any term is, and otherwise infinity if any term is. In both cases, derivatives of both
+  orders through it are NaN.
 - An empty list gives the constant minus infinity.
 
 ## A primitive of your own
@@ -301,7 +304,8 @@ shares in every mode, so its plain evaluation takes up to twice as long as a sim
   compared with products whose exponents can't overflow.
 - That finite terms give a finite log-sum-exp, whose shares add up to 1, since the prover can't bound `exp` or
   `log1p`. Terms of every size are tried, and test/large.stet has a million. The random programs below compare
-  its value and both orders of partials with the textbook's.
+  its value and both orders of partials with the textbook's. Random hidden Markov models are compared with the
+  same models with their masked terms left out.
 - That valid calls return, that rounding stays small, and that a slope is NaN only where it should be. Both
   modes are compared with the chain rule on random programs, which include kinks, branches and NaNs.
 - That second derivatives are the chain rule's, and NaN just where it has no answer, that a product agrees with

@@ -169,13 +169,19 @@ pub fn Mode.log1p(edit self, x: Self.Number) -> Self.Number {
 }
 
 // ln(exp(x1) + … + exp(xn)), for terms of any size. A term's partial is its share of that sum, so
-// minus infinity masks a term out. With no terms, it's minus infinity.
+// minus infinity masks a term out. With no terms, or only masked ones, it's minus infinity.
 pub fn Mode.log_sum_exp(edit self, terms: [Self.Number]) -> Self.Number {
   claim identical(result.value(), plain_log_sum_exp(terms.map(term => term.value())))
 
   if terms.is_empty() { return @constant(-F64.infinity()) }
 
   peak = peak_of(terms)
+  curvature = Curvature { second_partials: :of_shares }
+  if peak == -F64.infinity() {
+    // This isn't a constant, which would hide a slope that a term is missing.
+    return @primitive_with_curvature(peak, terms.map(term => (term, 0.0)), curvature)
+  }
+
   if not peak.is_finite() {
     return @primitive(peak, terms.map(term => (term, F64.nan())))
   }
@@ -185,7 +191,7 @@ pub fn Mode.log_sum_exp(edit self, terms: [Self.Number]) -> Self.Number {
   prove identical(shares.map(share => share.1), weights_of(terms.map(term => term.value())))
   rest = total_less_one(shares)
   for edit share in shares { share.1 /= 1.0 + rest }
-  @primitive_with_curvature(peak + rest.log1p(), shares, Curvature { second_partials: :of_shares })
+  @primitive_with_curvature(peak + rest.log1p(), shares, curvature)
 }
 
 // The largest value, or NaN if any is.

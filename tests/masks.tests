@@ -1,6 +1,6 @@
 // Masking every term of a log-sum-exp is like having none.
 
-import autodiff { Mode, hessian }
+import autodiff { Mode, gradient, hessian, hessian_product }
 import random
 import ./helpers { Function, expect_hessian, expect_slopes }
 
@@ -80,15 +80,22 @@ Model is Function {
   }
 }
 
+// A Hessian's entries, and then a product's.
+fn second_derivatives(model: Model, at: [F64]) -> List<F64> {
+  rows = hessian((edit m, xs) => model.of(edit m, xs), at).rows
+  rows.flat_map(row => row) + hessian_product((edit m, xs) => model.of(edit m, xs), at, at).product
+}
+
 test "masking any of a model's moves is the same as leaving them out" (seed: u32) {
   var rng = random.new(seed)
   at = List.filled_by(states * states, _ => 4.0 * rng.float() - 2.0)
   is_open = List.filled_by(1 + rng.below(4), _ => at.map(_ => rng.below(5) < 2))
   (masked, pruned) = (Model { is_open, masks: true }, Model { is_open, masks: false })
 
-  expected = hessian((edit m, xs) => pruned.of(edit m, xs), at)
-  entries = expected.rows.flat_map(row => row)
-  expect (expected.slopes + entries).all(x => x.is_finite())
+  expected = gradient((edit m, xs) => pruned.of(edit m, xs), at)
   expect_slopes(masked, at, expected.value, expected.slopes)
-  expect_hessian((edit m, xs) => masked.of(edit m, xs), at, entries)
+
+  // The terms of a second derivative are near 1, and may cancel, so its rounding is relative to 1.
+  entries = second_derivatives(pruned, at)
+  for i, found in second_derivatives(masked, at) { expect found.is_near(entries[i], 1e-13) }
 }
