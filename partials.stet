@@ -10,13 +10,18 @@ import ./tests/operations { Operation, apply }
 import ./tests/spy { Named, Spy }
 
 // Each function but min and max is one primitive, and returns its result. A quotient or a power
-// whose partial is extreme is two, and a step that a constant 0 cancels is none.
+// whose partial is extreme is two, and a step that a constant 0 cancels is none. The partials of
+// one that overflows are NaN.
 pub fn built_in(edit spy: Spy, operation: Operation, a: Named, b: Named) -> Named {
   require operation is not :min | :max
 
-  spec partials = paired(a, b, partials_of(operation, a.primal, b.primal))
+  spec formulas = partials_of(operation, a.primal, b.primal)
+  spec partials = paired(a, b, formulas)
+  spec is_unary = formulas.1 is none
   claim match split_of(operation, a.primal, b.primal) {
     _ if is_cancelled(operation, a, b) => is_no_call(old spy, spy, result)
+    _ if is_unary and overflows(result, [a.primal]) => has_no_partials(old spy, spy, result, [a])
+    _ if overflows(result, [a.primal, b.primal]) => has_no_partials(old spy, spy, result, [a, b])
     some(split) => is_two_calls(old spy, spy, result, partials, split)
     none => is_one_call(old spy, spy, result, partials)
   }
@@ -42,6 +47,14 @@ spec fn is_no_call(before: Spy, after: Spy, returned: Named) -> Bool {
 
 spec fn is_one_call(before: Spy, after: Spy, returned: Named, partials: [(Int, F64)]) -> Bool {
   identical(after.calls, before.calls + [partials]) and returned.id == after.calls.size
+}
+
+spec fn overflows(returned: Named, operands: [F64]) -> Bool {
+  returned.primal.abs() == F64.infinity() and every operand in operands { operand.is_finite() }
+}
+
+spec fn has_no_partials(before: Spy, after: Spy, returned: Named, operands: [Named]) -> Bool {
+  is_one_call(before, after, returned, operands.map(operand => (operand.id, F64.nan())))
 }
 
 // The partial of the operand at this position is replaced by two factors.
@@ -165,7 +178,7 @@ spec fn scaled_triangle(x: F64, y: F64) -> (F64, F64) {
 pub fn min_or_max(edit spy: Spy, is_min: Bool, a: Named, b: Named) -> Named {
   spec is_b_chosen = if is_min { b.primal < a.primal } else { b.primal > a.primal }
   claim if a.primal.is_nan() or b.primal.is_nan() {
-    is_one_call(old spy, spy, result, [(a.id, F64.nan()), (b.id, F64.nan())])
+    has_no_partials(old spy, spy, result, [a, b])
   } else {
     identical(spy, old spy) and identical(result, if is_b_chosen { b } else { a })
   }
@@ -177,7 +190,11 @@ pub fn min_or_max(edit spy: Spy, is_min: Bool, a: Named, b: Named) -> Named {
 // others.
 
 pub fn offset(edit spy: Spy, x: Named, amount: F64) -> Named {
-  claim is_one_call(old spy, spy, result, [(x.id, 1.0)])
+  claim if overflows(result, [x.primal, amount]) {
+    has_no_partials(old spy, spy, result, [x])
+  } else {
+    is_one_call(old spy, spy, result, [(x.id, 1.0)])
+  }
 
   spy.offset(x, amount)
 }
@@ -185,6 +202,8 @@ pub fn offset(edit spy: Spy, x: Named, amount: F64) -> Named {
 pub fn scale(edit spy: Spy, x: Named, factor: F64) -> Named {
   claim if factor == 0.0 and x.primal.is_finite() {
     is_no_call(old spy, spy, result)
+  } else if overflows(result, [x.primal, factor]) {
+    has_no_partials(old spy, spy, result, [x])
   } else {
     is_one_call(old spy, spy, result, [(x.id, factor)])
   }
@@ -196,16 +215,25 @@ pub fn powi(edit spy: Spy, x: Named, exponent: Int) -> Named {
   spec partials = [(x.id, power_rule(x.primal, exponent))]
   spec extreme = power_split(0, x.primal, F64(exponent), x.primal.powi(exponent))
   claim if extreme is some(split) { is_two_calls(old spy, spy, result, partials, split) }
-  claim if extreme is none { is_one_call(old spy, spy, result, partials) } by {
+  spec is_overflow = overflows(result, [x.primal])
+  claim if is_overflow { has_no_partials(old spy, spy, result, [x]) }
+  claim if extreme is none and not is_overflow { is_one_call(old spy, spy, result, partials) } by {
     prove if exponent == 0 { identical(F64(exponent) * 0.0, 0.0) }
   }
 
   spy.powi(x, exponent)
 }
 
-// A sum starts from a constant, and adds each term once, with a partial of 1.
+// A sum starts from a constant, and adds each term once, with a partial of 1. If it overflows,
+// its result is one more primitive, which has NaN for every term.
 pub fn sum(terms: [Named]) -> (Spy, Named) {
-  claim result.0.calls.size == terms.size and result.1.id == terms.size
+  spec is_overflow = overflows(result.1, terms.map(term => term.primal))
+  claim result.0.calls.size == terms.size + if is_overflow { 1 } else { 0 }
+  claim result.1.id == result.0.calls.size
+  claim if is_overflow {
+    identical(result.0.calls[terms.size], terms.map(term => (term.id, F64.nan())))
+  }
+
   claim every i, term in terms { identical(result.0.calls[i], [(i, 1.0), (term.id, 1.0)]) }
 
   var spy = Spy { calls: [] }

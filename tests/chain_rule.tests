@@ -103,11 +103,21 @@ fn Worked.push(edit self, step: Step) {
     :custom(a, b, c) | :curved(a, b, c) => [(a, @values[b]), (b, @values[a]), (c, 1.0)]
   }
 
-  // A branch only picks a number, so it has no domain to be outside of.
-  is_undefined = value.is_nan() and step is not :branch(_, _, _)
+  is_undefined = @is_undefined(step, value, partials)
   @partials.push(if is_undefined { partials.map(((at, _)) => (at, F64.nan())) } else { partials })
   @values.push(value)
   @program.push(step)
+}
+
+// Whether a step is outside its domain or has overflowed, so that it has no partials. A branch only
+// picks a number, and a user's primitive keeps its partials unless it's NaN.
+fn Worked.is_undefined(self, step: Step, value: F64, partials: [(Size, F64)]) -> Bool {
+  match step {
+    :branch(_, _, _) => false
+    :custom(_, _, _) | :curved(_, _, _) => value.is_nan()
+    else => value.is_nan()
+      or (not value.is_finite() and partials.all(((at, _)) => @values[at].is_finite()))
+  }
 }
 
 // Whether it's a constant 0 times a finite number, divided by one, or raised to its power.
@@ -256,10 +266,11 @@ fn Worked.second_partials(self, number: Size) -> SecondPartials {
   operands = @partials[number].map(((at, _)) => at)
   if operands.is_empty() { return [] }
   unknown = operands.flat_map(i => operands.map(j => (i, j, F64.nan())))
-  match @program[number - @inputs.size] {
+  step = @program[number - @inputs.size]
+  if @is_undefined(step, @values[number], @partials[number]) { return unknown }
+  match step {
     :constant(_) | :branch(_, _, _) => []
     :custom(_, _, _) => unknown
-    :curved(_, _, _) | :built_in(_, _, _) if @values[number].is_nan() => unknown
     :log_sum_exp(_) => {
       shares = @partials[number]
       shares.flat_map(((i, p)) => shares.map(((j, q)) => (i, j, -p * q)) + [(i, i, p)])

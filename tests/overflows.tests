@@ -1,7 +1,8 @@
 // A built-in step whose value is infinite, though its operands are finite, has no partials.
 
-import autodiff { Mode, Scalar }
+import autodiff { Mode, Scalar, evaluate }
 import ./helpers { Function, expect_hessian, expect_slopes }
+import ./operations { Operation, apply }
 
 const nan = F64.nan()
 const infinity = F64.infinity()
@@ -68,4 +69,67 @@ test "a user's primitive keeps its partials when its value overflows" {
   f = Example.own_square
   expect_slopes(f, [1e160, 3.0], infinity, [2e160, 0.0])
   expect_hessian((edit m, xs) => f.of(edit m, xs), [1e160, 3.0], [2.0, 0.0, 0.0, 0.0])
+}
+
+// Each kind of built-in step, with any plain number that it takes.
+type Step = operation(Operation) | offset(F64) | scale(F64) | powi(Int) | sum | log_sum_exp
+
+Step is Function {
+  fn of<M: Mode>(self, edit m: M, xs: [M.Number]) -> M.Number {
+    match self {
+      :operation(operation) => apply(edit m, operation, xs[0], xs[1])
+      :offset(amount) => m.offset(xs[0], amount)
+      :scale(factor) => m.scale(xs[0], factor)
+      :powi(exponent) => m.powi(xs[0], exponent)
+      :sum => m.sum(xs)
+      :log_sum_exp => m.log_sum_exp(xs)
+    }
+  }
+}
+
+// How many of three inputs it uses.
+fn Step.operands(self) -> Int {
+  match self {
+    :sum | :log_sum_exp => 3
+    :operation(:add | :sub | :mul | :div | :pow | :atan2 | :hypot | :min | :max) => 2
+    else => 1
+  }
+}
+
+// The arctangent of a step. It's flat at infinity, so it would hide any finite partial.
+data Flattened { step: Step }
+
+Flattened is Function {
+  fn of<M: Mode>(self, edit m: M, xs: [M.Number]) -> M.Number { m.atan(@step.of(edit m, xs)) }
+}
+
+// Checks each step that overflows at this point, and returns how many do.
+fn checked_overflows(at: [F64; 3], exponent: Int) -> Int {
+  others = [Step.offset(at[1]), :scale(at[1]), :powi(exponent), :sum, :log_sum_exp]
+  (Operation.all.map(operation => Step.operation(operation)) + others).count(step => {
+    value = evaluate((edit m, xs) => step.of(edit m, xs), at)
+    if value.abs() != infinity { return false }
+
+    slopes = List.filled_by(3, i => if i < step.operands() { nan } else { 0.0 })
+    entries = slopes.flat_map(slope => if slope.is_nan() { slopes } else { [0.0, 0.0, 0.0] })
+    f = Flattened { step }
+    expect_slopes(step, at, value, slopes)
+    expect_slopes(f, at, value.atan(), slopes)
+    expect_hessian((edit m, xs) => step.of(edit m, xs), at, entries)
+    expect_hessian((edit m, xs) => f.of(edit m, xs), at, entries)
+    true
+  })
+}
+
+type Finite = F64 where it.is_finite()
+
+test "no derivative comes through an overflow" (a: Finite, b: Finite, c: Finite, exponent: i8) {
+  _ = checked_overflows([a, b, c], exponent)
+}
+
+test "nor through one at the edges of F64's range, or at a pole" {
+  edges = [0.0, 5e-324, 1e-160, 1.0, 2.0, 710.0, 711.0, 1e160, 1e308, F64.max_value()]
+  signed = edges.flat_map(x => [x, -x])
+  exponent = each(-1, 2)
+  expect signed.sum(a => signed.sum(b => checked_overflows([a, b, 1.0], exponent))) > 1000
 }
