@@ -1,7 +1,9 @@
 # Notes
 
 ## Open questions about the spec
-None.
+- Is `sum` one step when it overflows? I took it to be, since that never gives a plausible number. So the sum of
+  (1e308, 1e308, 1) has NaN for all three slopes, where two calls of `add` give the last term the slope 1. A sum
+  with an infinite term isn't an overflow, wherever that term comes.
 
 ## Rules that must always hold
 1. Differentiating my function never changes its value. Both modes return what plain evaluation gives.
@@ -17,8 +19,8 @@ None.
    the derivatives through that step, and never a plausible number.
 7. A number that my closure captured from an enclosing call, or kept from another point or another
    column of a Jacobian, never gives me a wrong slope. It's refused.
-8. A quotient or a power of numbers that are in range, from 1e-290 to 1e290 in size, never spoils a slope
-   that's in range, in either mode.
+8. A quotient or a power whose operands and value are in range, from 1e-290 to 1e290 in size, never spoils a
+   slope that's in range, in either mode.
 9. A forward Jacobian is never put together from runs that gave different values.
 10. A Hessian or its product with a direction runs my function once, and has a gradient's value and slopes,
     to the last bit.
@@ -35,6 +37,7 @@ None.
 15. Finite terms, however large or small, give a finite log-sum-exp, with shares that add up to 1, up to
     rounding.
 16. A finite number that a constant 0 cancels can't spoil a derivative.
+17. A derivative through a built-in step that overflowed is NaN, and never a plausible number.
 
 ## Other rules
 - Zero times an infinite slope is NaN, unless a constant 0 cancels the number. So `sqrt(x * x)` has no slope
@@ -51,9 +54,8 @@ None.
 - `atan2` has no slope at the origin. On the negative x axis, where it jumps, it has the slope that both
   sides share.
 - `sin` and `cos` are NaN beyond 2^53, as F64's are.
-- If `pow` overflows, its slope with respect to the exponent is NaN.
 - A quotient or a power that's two primitives (README.md says when) counts twice in `Tape.size()`, and a Mode
-  of your own gets two calls.
+  of your own gets two calls. A sum that overflows likewise has one more primitive than it has terms.
 - A second partial of 0 is still a term, so it's NaN next to a missing slope. A power always has such a term,
   even to the power 0 or 1. `abs` away from 0 has none, and nor has a quotient for its dividend alone.
 - A negative base has no second partial that involves the exponent. A base of 0 has a mixed one only if the

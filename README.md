@@ -110,6 +110,8 @@ expect autodiff.gradient(drag, [3.0, 5.0]).slopes == [25.0, 30.0]
   is linear. One number can be several of the operands.
 - `hessian` and `hessian_product` panic on a pair that's there twice, or a position that has no operand. The
   other calls ignore the list.
+- A primitive of your own keeps the partials that you give it, even if its value overflows. A later step can
+  turn those into a plausible 0, so give NaN for them there.
 - A Mode of your own only needs `constant` and `primitive`. If it wraps another, also define
   `primitive_with_curvature` to hand that call on, or else every step's second partials are unknown.
   If its numbers are a type of your own, define `is_known_constant` beside their `value`, or else only a
@@ -193,6 +195,9 @@ anywhere else, write `m.constant(x.value())`. Most mistakes cause a panic, and t
   the result is 0. So is a finite number that's scaled by a plain 0. The number is unused work there, so a
   reading at t = 0 adds nothing to the derivatives of `exp(-(t / a)^b)`. An input isn't a constant 0, and nor is
   a number that depends on one, so `sqrt(xy)` at (0, 2) has NaN for both slopes.
+- A built-in step *overflows* if its value is infinite though all its operands are finite, as for `square(1e160)`
+  or `ln(0)`. It then has no partials of either order, even where 0 would have been right, so `exp(-x²)` at 1e160
+  has the slope NaN. A plain number counts as an operand, so adding an infinity, as a mask does, isn't an overflow.
 - A second derivative is finite or NaN too. It's NaN if the chain rule for it uses a partial, first or second,
   that's unknown or isn't finite, and other entries are unharmed. So `sqrt(x) + y²` at (0, 3) has
   `[[NaN, 0], [0, 2]]`, since a sum has no second partials. A product has only its mixed one.
@@ -255,11 +260,12 @@ shares in every mode, so its plain evaluation takes up to twice as long as a sim
 - *Unused work.* A step that's on no path from an input to an output can't change that slope, even by a bit.
   With no path at all, the slope is exactly 0 (laws.stet).
 - *Missing slopes.* A slope is finite or NaN. In both modes, it's NaN if it comes through a step whose value
-  is NaN, or whose partial isn't finite (laws.stet). An infinite value isn't enough: `sqrt(x²)` overflows at
-  1e160, and gets the slope 0.
+  is NaN, or whose partial isn't finite (laws.stet). That covers a built-in step that overflows, whose partials
+  are NaN (partials.stet), except that a log-sum-exp is only tested never to overflow.
 - *Built-in functions.* For all operands, each is one primitive whose first partials are the formulas in
   partials.stet, with these exceptions:
   - `sum` is one for each term, and a log-sum-exp of no terms is a constant.
+  - A step that overflows has NaN for each partial. For `sum`, that's one more primitive, of all the terms.
   - A step in which a constant 0 cancels a finite number is a constant. In both modes, a primitive is a constant
     just if all its operands are. That no input is one is only tested.
   - `min` and `max` return an operand as it is, unless either is NaN.
@@ -312,6 +318,7 @@ shares in every mode, so its plain evaluation takes up to twice as long as a sim
   the Hessian, and that the slopes beside them are a gradient's. They're compared with the chain rule on random
   programs, and each function's with changes measured from its slopes. Quotients, powers, roots and logarithms
   are also tried at operands of every size.
+- That a step that overflows has no second partials. Each kind is tried at the edges of F64's range.
 - A gradient's time. test/cost.stet compares it with an evaluation's, for up to 5,000 inputs, with and
   without extreme quotients, and a product's with them. test/large.stet takes each with a million inputs.
 - The refusals below.

@@ -2,37 +2,74 @@
 
 part of autodiff
 
-// A primitive whose partials, for second derivatives, are in wide_partials.stet.
+// A primitive of one or two operands, and perhaps a plain number. It has no partials if it
+// overflows, since a later step that's flat at infinity would turn them into a plausible 0.
+inline fn Mode.built_in_step(
+  edit self,
+  value: F64,
+  partials: [(Self.Number, F64)],
+  second_partials: SecondPartials,
+  plain: F64 = 0.0,
+) -> Self.Number {
+  if not (is_infinite(value) and plain.is_finite() and partials.all(((x, _)) => is_finite(x))) {
+    return @primitive_with_curvature(value, partials, Curvature { second_partials })
+  }
+
+  // A `map` would slow down the steps that don't overflow, even in plain evaluation.
+  match partials {
+    [(a, _)] => @primitive(value, [(a, F64.nan())])
+    [(a, _), (b, _)] => @primitive(value, [(a, F64.nan()), (b, F64.nan())])
+    else => panic("a built-in function has one or two operands")
+  }
+}
+
+fn is_infinite(value: F64) -> Bool { not (value.is_finite() or value.is_nan()) }
+
+fn is_finite<N: Scalar>(x: N) -> Bool { x.value().is_finite() }
+
+// A step that lists its second partials, as `curved_primitive` does.
+inline fn Mode.by_pairs(
+  edit self,
+  value: F64,
+  partials: [(Self.Number, F64)],
+  pairs: [(Int, Int, F64)],
+) -> Self.Number {
+  @built_in_step(value, partials, :pairs(pairs))
+}
+
+// A step whose partials, for second derivatives, are in wide_partials.stet.
 inline fn Mode.by_rule(
   edit self,
   value: F64,
   partials: [(Self.Number, F64)],
   rule: Rule,
 ) -> Self.Number {
-  @primitive_with_curvature(value, partials, Curvature { second_partials: :by_rule(rule) })
+  @built_in_step(value, partials, :by_rule(rule))
 }
 
 // Whether `zero` is a constant 0 that cancels `other`, in a step that has this value. The value is
 // then 0 wherever `other` moves nearby, so it's a constant, and `other` is unused work.
 fn cancels<N: Scalar>(zero: N, other: N, value: F64) -> Bool {
-  value == 0.0 and zero.value() == 0.0 and zero.is_known_constant() and other.value().is_finite()
+  value == 0.0 and zero.value() == 0.0 and zero.is_known_constant() and is_finite(other)
 }
 
-pub fn Mode.add(edit self, a: Self.Number, b: Self.Number) -> Self.Number {
-  @curved_primitive(a.value() + b.value(), [(a, 1.0), (b, 1.0)], [])
+// Arithmetic is inline, which takes a third off a gradient's time.
+
+pub inline fn Mode.add(edit self, a: Self.Number, b: Self.Number) -> Self.Number {
+  @by_pairs(a.value() + b.value(), [(a, 1.0), (b, 1.0)], [])
 }
 
-pub fn Mode.sub(edit self, a: Self.Number, b: Self.Number) -> Self.Number {
-  @curved_primitive(a.value() - b.value(), [(a, 1.0), (b, -1.0)], [])
+pub inline fn Mode.sub(edit self, a: Self.Number, b: Self.Number) -> Self.Number {
+  @by_pairs(a.value() - b.value(), [(a, 1.0), (b, -1.0)], [])
 }
 
-pub fn Mode.mul(edit self, a: Self.Number, b: Self.Number) -> Self.Number {
+pub inline fn Mode.mul(edit self, a: Self.Number, b: Self.Number) -> Self.Number {
   product = a.value() * b.value()
   if cancels(a, b, product) or cancels(b, a, product) { return @constant(product) }
-  @curved_primitive(product, [(a, b.value()), (b, a.value())], [(0, 1, 1.0)])
+  @by_pairs(product, [(a, b.value()), (b, a.value())], [(0, 1, 1.0)])
 }
 
-pub fn Mode.div(edit self, a: Self.Number, b: Self.Number) -> Self.Number {
+pub inline fn Mode.div(edit self, a: Self.Number, b: Self.Number) -> Self.Number {
   quotient = a.value() / b.value()
   if cancels(a, b, quotient) { return @constant(quotient) }
 
@@ -41,30 +78,38 @@ pub fn Mode.div(edit self, a: Self.Number, b: Self.Number) -> Self.Number {
   @by_rule(quotient, [(a, 1.0 / b.value()), by_b], :quotient(a.value(), b.value()))
 }
 
-pub fn Mode.neg(edit self, x: Self.Number) -> Self.Number {
-  @curved_primitive(-x.value(), [(x, -1.0)], [])
+pub inline fn Mode.neg(edit self, x: Self.Number) -> Self.Number {
+  @by_pairs(-x.value(), [(x, -1.0)], [])
 }
 
 // Adds a plain number to x.
-pub fn Mode.offset(edit self, x: Self.Number, amount: F64) -> Self.Number {
-  @curved_primitive(x.value() + amount, [(x, 1.0)], [])
+pub inline fn Mode.offset(edit self, x: Self.Number, amount: F64) -> Self.Number {
+  @built_in_step(x.value() + amount, [(x, 1.0)], :pairs([]), plain: amount)
 }
 
 // Multiplies x by a plain number. A factor of 0 cancels a finite x, as a constant 0 does.
-pub fn Mode.scale(edit self, x: Self.Number, factor: F64) -> Self.Number {
+pub inline fn Mode.scale(edit self, x: Self.Number, factor: F64) -> Self.Number {
   product = x.value() * factor
-  if factor == 0.0 and x.value().is_finite() { return @constant(product) }
-  @curved_primitive(product, [(x, factor)], [])
+  if factor == 0.0 and is_finite(x) { return @constant(product) }
+  @built_in_step(product, [(x, factor)], :pairs([]), plain: factor)
 }
 
-pub fn Mode.square(edit self, x: Self.Number) -> Self.Number {
+pub inline fn Mode.square(edit self, x: Self.Number) -> Self.Number {
   @by_rule(x.value() * x.value(), [(x, 2.0 * x.value())], :square(x.value()))
 }
 
 // Adds the terms from first to last. The sum of none is 0.
 pub fn Mode.sum(edit self, terms: [Self.Number]) -> Self.Number {
   var total = @constant(0.0)
-  for term in terms { total = @add(total, term) }
+  for term in terms {
+    total = @curved_primitive(total.value() + term.value(), [(total, 1.0), (term, 1.0)], [])
+  }
+
+  // It overflows as a whole. With `add`, the terms after the overflow would keep their partials.
+  if is_infinite(total.value()) and terms.all(is_finite) {
+    return @primitive(total.value(), terms.map(term => (term, F64.nan())))
+  }
+
   total
 }
 
@@ -150,13 +195,13 @@ inline fn slope_factors(x: F64, y: F64, value: F64) -> (F64, F64)? {
 
 pub fn Mode.exp(edit self, x: Self.Number) -> Self.Number {
   power = x.value().exp()
-  @curved_primitive(power, [(x, power)], [(0, 0, power)])
+  @by_pairs(power, [(x, power)], [(0, 0, power)])
 }
 
 // exp(x) - 1, which stays accurate near 0.
 pub fn Mode.expm1(edit self, x: Self.Number) -> Self.Number {
   power = x.value().exp()
-  @curved_primitive(x.value().expm1(), [(x, power)], [(0, 0, power)])
+  @by_pairs(x.value().expm1(), [(x, power)], [(0, 0, power)])
 }
 
 pub fn Mode.ln(edit self, x: Self.Number) -> Self.Number {
@@ -230,28 +275,28 @@ fn total_less_one<N: Scalar>(weights: [(N, F64)]) -> F64 {
 
 pub fn Mode.sin(edit self, x: Self.Number) -> Self.Number {
   sine = x.value().sin()
-  @curved_primitive(sine, [(x, x.value().cos())], [(0, 0, -sine)])
+  @by_pairs(sine, [(x, x.value().cos())], [(0, 0, -sine)])
 }
 
 pub fn Mode.cos(edit self, x: Self.Number) -> Self.Number {
   cosine = x.value().cos()
-  @curved_primitive(cosine, [(x, -x.value().sin())], [(0, 0, -cosine)])
+  @by_pairs(cosine, [(x, -x.value().sin())], [(0, 0, -cosine)])
 }
 
 pub fn Mode.tan(edit self, x: Self.Number) -> Self.Number {
   tangent = x.value().tan()
   slope = 1.0 + tangent * tangent
-  @curved_primitive(tangent, [(x, slope)], [(0, 0, 2.0 * tangent * slope)])
+  @by_pairs(tangent, [(x, slope)], [(0, 0, 2.0 * tangent * slope)])
 }
 
 pub fn Mode.asin(edit self, x: Self.Number) -> Self.Number {
   (angle, slope) = (x.value().asin(), asin_slope(x.value()))
-  @curved_primitive(angle, [(x, slope)], [(0, 0, x.value() * slope.powi(3))])
+  @by_pairs(angle, [(x, slope)], [(0, 0, x.value() * slope.powi(3))])
 }
 
 pub fn Mode.acos(edit self, x: Self.Number) -> Self.Number {
   (angle, slope) = (x.value().acos(), -asin_slope(x.value()))
-  @curved_primitive(angle, [(x, slope)], [(0, 0, x.value() * slope.powi(3))])
+  @by_pairs(angle, [(x, slope)], [(0, 0, x.value() * slope.powi(3))])
 }
 
 // 1 - x² is factored, since it would lose digits near 1 and -1.
@@ -259,7 +304,7 @@ fn asin_slope(x: F64) -> F64 { 1.0 / ((1.0 - x) * (1.0 + x)).sqrt() }
 
 pub fn Mode.atan(edit self, x: Self.Number) -> Self.Number {
   (angle, slope) = (x.value().atan(), 1.0 / (1.0 + x.value() * x.value()))
-  @curved_primitive(angle, [(x, slope)], [(0, 0, -2.0 * (x.value() * slope) * slope)])
+  @by_pairs(angle, [(x, slope)], [(0, 0, -2.0 * (x.value() * slope) * slope)])
 }
 
 // The angle of the point (x, y), from -pi to pi.
@@ -274,7 +319,7 @@ pub fn Mode.atan2(edit self, y: Self.Number, x: Self.Number) -> Self.Number {
   by_difference = (y.value() - x.value()) * factor / radius / radius * factor
   by_sum = (y.value() + x.value()) * factor / radius / radius * factor
   by_yy = 2.0 * by_y * by_x
-  @curved_primitive(
+  @by_pairs(
     y.value().atan2(x.value()),
     [(y, by_y), (x, by_x)],
     [(0, 0, by_yy), (0, 1, by_difference * by_sum), (1, 1, -by_yy)],
@@ -283,28 +328,28 @@ pub fn Mode.atan2(edit self, y: Self.Number, x: Self.Number) -> Self.Number {
 
 pub fn Mode.sinh(edit self, x: Self.Number) -> Self.Number {
   sinh = x.value().sinh()
-  @curved_primitive(sinh, [(x, x.value().cosh())], [(0, 0, sinh)])
+  @by_pairs(sinh, [(x, x.value().cosh())], [(0, 0, sinh)])
 }
 
 pub fn Mode.cosh(edit self, x: Self.Number) -> Self.Number {
   cosh = x.value().cosh()
-  @curved_primitive(cosh, [(x, x.value().sinh())], [(0, 0, cosh)])
+  @by_pairs(cosh, [(x, x.value().sinh())], [(0, 0, cosh)])
 }
 
 pub fn Mode.tanh(edit self, x: Self.Number) -> Self.Number {
   // The textbook's 1 - tanh² would round to 0 beyond about 19.
   sech = 1.0 / x.value().cosh()
   tanh = x.value().tanh()
-  @curved_primitive(tanh, [(x, sech * sech)], [(0, 0, -2.0 * tanh * sech * sech)])
+  @by_pairs(tanh, [(x, sech * sech)], [(0, 0, -2.0 * tanh * sech * sech)])
 }
 
 // Functions with a kink.
 
 // The slope at 0 is 0, so that a search for a minimum can rest there. It has no second partial at
 // 0, and is linear everywhere else.
-pub fn Mode.abs(edit self, x: Self.Number) -> Self.Number {
+pub inline fn Mode.abs(edit self, x: Self.Number) -> Self.Number {
   at_kink = [(0, 0, F64.nan())]
-  @curved_primitive(
+  @by_pairs(
     x.value().abs(),
     [(x, x.value().sign())],
     if x.value() == 0.0 { at_kink[..] } else { [] },
@@ -323,7 +368,7 @@ pub fn Mode.hypot(edit self, x: Self.Number, y: Self.Number) -> Self.Number {
 
   // At the origin these are 0 / 0, so it has no second partials.
   (x_turn, y_turn) = (by_x / radius, by_y / radius)
-  @curved_primitive(
+  @by_pairs(
     radius,
     [(x, by_x), (y, by_y)],
     [(0, 0, by_y * y_turn), (0, 1, -by_x * y_turn), (1, 1, by_x * x_turn)],

@@ -69,7 +69,7 @@ fn times_log(power: Wide, x: F64) -> Wide {
   if x == 0.0 and power.fraction == 0.0 { wide.zero } else { power.times(of(x.ln())) }
 }
 
-// xʸ, even if its value has overflowed or underflowed, as a cube's has at 1e-200.
+// xʸ, even if its value has underflowed, as a cube's has at 1e-200.
 fn wide_power(x: F64, y: F64, value: F64) -> Wide {
   if value.is_finite() and value.abs() >= F64.smallest_normal() { return of(value) }
 

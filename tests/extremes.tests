@@ -38,8 +38,11 @@ test "a slope keeps to its scaling law at every magnitude" (a: Whole, b: Whole) 
     for times in -537..=511 {
       (x, y) = (F64(a).ldexp(2 * times), F64(b).ldexp(2 * times))
       if not (x.is_finite() and y.is_finite()) { break }
-      for i, slope in differentiate(operation, x, y).slopes {
-        expect is_slope(slope, moderate[i].ldexp(power * times), 8.0 * F64.epsilon())
+      found = differentiate(operation, x, y)
+      for i, slope in found.slopes {
+        is_missing = i < operation.operands() and not found.value.is_finite()
+        expected = if is_missing { F64.nan() } else { moderate[i].ldexp(power * times) }
+        expect is_slope(slope, expected, 8.0 * F64.epsilon())
       }
     }
   }
@@ -50,6 +53,10 @@ fn expect_power_rule(x: F64, y: F64) {
   size = (y.abs().ln() + (y - 1.0) * x.abs().ln()).exp()
   sign = if x < 0.0 and y.floor_mod(2.0) == 0.0 { -y.sign() } else { y.sign() }
   found = differentiate(:pow, x, y).slopes[0]
+  if not x.pow(y).is_finite() {
+    expect found.is_nan()
+    return
+  }
 
   // A power that's subnormal is rounded to a multiple of the least float, and y multiplies that
   // error.

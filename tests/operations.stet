@@ -34,6 +34,10 @@ pub type Operation =
   | min
   | max
 
+pub fn Operation.operands(self) -> Size {
+  if self is :add | :sub | :mul | :div | :pow | :atan2 | :hypot | :min | :max { 2 } else { 1 }
+}
+
 // An operation with one operand ignores b.
 pub fn apply<M: Mode>(edit m: M, operation: Operation, a: M.Number, b: M.Number) -> M.Number {
   claim identical(result.value(), plain_value(operation, a.value(), b.value()))

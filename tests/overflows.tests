@@ -91,8 +91,8 @@ Step is Function {
 fn Step.operands(self) -> Int {
   match self {
     :sum | :log_sum_exp => 3
-    :operation(:add | :sub | :mul | :div | :pow | :atan2 | :hypot | :min | :max) => 2
-    else => 1
+    :operation(operation) => operation.operands()
+    :offset(_) | :scale(_) | :powi(_) => 1
   }
 }
 
@@ -132,4 +132,25 @@ test "nor through one at the edges of F64's range, or at a pole" {
   signed = edges.flat_map(x => [x, -x])
   exponent = each(-1, 2)
   expect signed.sum(a => signed.sum(b => checked_overflows([a, b, 1.0], exponent))) > 1000
+}
+
+test "a sum has no partials if it overflows at any term, unless a term is infinite" {
+  (at, slope) = each(
+    ([1e308, 1e308, 1.0], nan),
+    ([1.0, 1e308, 1e308], nan),
+    ([1e308, 1e308, -1e308], nan),
+    ([1e308, 1e308, infinity], 1.0),
+    ([infinity, 1e308, 1e308], 1.0),
+  )
+
+  expect_slopes(Step.sum, at, infinity, [slope; 3])
+}
+
+// Its slopes are missing, but it's still linear.
+test "scaling by an infinity isn't an overflow either" {
+  expect_hessian(
+    (edit m, xs) => m.scale(m.add(xs[0], xs[1]), infinity),
+    [1.0, 3.0],
+    [nan, 0.0, 0.0, nan],
+  )
 }
