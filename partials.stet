@@ -174,13 +174,14 @@ spec fn scaled_triangle(x: F64, y: F64) -> (F64, F64) {
   (factor, (x * factor).hypot(y * factor))
 }
 
-// These return one operand as it is, and the first in a tie. A NaN spoils the slopes of both.
+// These are a primitive of just the operand that they choose, which is the first in a tie. A NaN
+// spoils the slopes of both.
 pub fn min_or_max(edit spy: Spy, is_min: Bool, a: Named, b: Named) -> Named {
   spec is_b_chosen = if is_min { b.primal < a.primal } else { b.primal > a.primal }
   claim if a.primal.is_nan() or b.primal.is_nan() {
     has_no_partials(old spy, spy, result, [a, b])
   } else {
-    identical(spy, old spy) and identical(result, if is_b_chosen { b } else { a })
+    is_one_call(old spy, spy, result, [(if is_b_chosen { b.id } else { a.id }, 1.0)])
   }
 
   if is_min { spy.min(a, b) } else { spy.max(a, b) }

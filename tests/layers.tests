@@ -25,3 +25,24 @@ test "a maximum that chooses a constant is a constant" {
   expect panic_of(() => tape.slopes(y, [h]))
     == "a slope is with respect to an input, not a constant"
 }
+
+// Ties are likely, and so are numbers that a step leaves as they are.
+type Small = Int where -2 <= it <= 2
+
+test "every built-in function's result is a number of its own" (a: Small, b: Small) {
+  var tape = Tape()
+  (x, y) = (tape.input(F64(a)), tape.input(F64(b)))
+  results = Operation.all.map(operation => apply(edit tape, operation, x, y)) + [
+    tape.offset(x, 0.0),
+    tape.scale(x, 1.0),
+    tape.powi(x, 1),
+    tape.sum([x]),
+    tape.log_sum_exp([x]),
+  ]
+
+  // No result is made from another, and no input from a result.
+  for i, h in results {
+    expect tape.slopes(h, results) == List.filled_by(results.size, j => F64(Int(j == i)))
+    expect tape.slopes(x, [h]) == [0.0] and tape.slopes(y, [h]) == [0.0]
+  }
+}
