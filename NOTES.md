@@ -50,7 +50,8 @@
 - `pow` has a slope for a negative base if the exponent is whole, but none with respect to that exponent.
   At a base of 0, its slope with respect to a positive exponent is 0. To the power 0, its slope with
   respect to any base is 0.
-- `min` and `max` give NaN if either operand is NaN.
+- `min` and `max` give NaN if either operand is NaN. Otherwise each is a step of just the operand that it
+  chooses, so it counts in `Tape.size()`, and a Mode of your own gets a call.
 - `atan2` has no slope at the origin. On the negative x axis, where it jumps, it has the slope that both
   sides share.
 - `sin` and `cos` are NaN beyond 2^53, as F64's are.

@@ -179,6 +179,10 @@ test "dual numbers give the slope in any direction" {
 }
 ```
 
+A built-in function's result has a slope of its own, even if it's a minimum or a maximum. But a tape refuses a
+slope with respect to a constant, and a result is one if all its operands are, if `min` or `max` chooses a
+constant, or if a constant 0 cancels a number. So it refuses `max(x, 0)` where x is negative.
+
 ## Where a number can be used
 Use a number only with its own tape, or in the run of your function that made it. To use its value
 anywhere else, write `m.constant(x.value())`. Most mistakes cause a panic, and the last section says which.
@@ -268,7 +272,7 @@ shares in every mode, so its plain evaluation takes up to twice as long as a sim
   - A step that overflows has NaN for each partial. For `sum`, that's one more primitive, of all the terms.
   - A step in which a constant 0 cancels a finite number is a constant. In both modes, a primitive is a constant
     just if all its operands are. That no input is one is only tested.
-  - `min` and `max` return an operand as it is, unless either is NaN.
+  - `min` and `max` have just the operand that they choose, with a partial of 1, unless either is NaN.
   - A quotient or a power is two if the partial for its divisor or base is beyond 2^1000 or 2^-1000, and that
     operand, the value and any exponent are normal floats.
 - *A gradient's cost.* It runs your function once, and sweeps the tape once, with one step for each recorded

@@ -384,17 +384,25 @@ fn normalized(x: F64, y: F64, radius: F64) -> (F64, F64) {
   (factor, (x * factor).hypot(y * factor))
 }
 
-// Returns the smaller operand, with its derivatives. A tie goes to a, and a NaN gives NaN.
+// The smaller operand's value, with its derivatives. A tie goes to a, and a NaN gives NaN.
 pub fn Mode.min(edit self, a: Self.Number, b: Self.Number) -> Self.Number {
-  if a.value() <= b.value() { a } else if b.value() < a.value() { b } else { @unordered(a, b) }
+  if a.value() <= b.value() { return @chosen(a) }
+  if b.value() < a.value() { @chosen(b) } else { @unordered(a, b) }
 }
 
-// Returns the larger operand, with its derivatives. A tie goes to a, and a NaN gives NaN.
+// The larger operand's value, with its derivatives. A tie goes to a, and a NaN gives NaN.
 pub fn Mode.max(edit self, a: Self.Number, b: Self.Number) -> Self.Number {
-  if a.value() >= b.value() { a } else if b.value() > a.value() { b } else { @unordered(a, b) }
+  if a.value() >= b.value() { return @chosen(a) }
+  if b.value() > a.value() { @chosen(b) } else { @unordered(a, b) }
 }
 
-// Returning the NaN itself would report a slope of 0 for the other operand.
+// Returning x itself would give it and the result one slope on a tape. The other operand is left
+// out, since even a partial of 0 would let it spoil a derivative.
+inline fn Mode.chosen(edit self, x: Self.Number) -> Self.Number {
+  @curved_primitive(x.value(), [(x, 1.0)], [])
+}
+
+// Choosing the NaN would report a slope of 0 for the other operand.
 fn Mode.unordered(edit self, a: Self.Number, b: Self.Number) -> Self.Number {
   @primitive(F64.nan(), [(a, F64.nan()), (b, F64.nan())])
 }
