@@ -1,4 +1,7 @@
 // The built-in functions. Each is made of primitives like those that a user would write.
+//
+// The cheap ones are inline, which takes a third off a gradient's time. So is `pow`, which would
+// otherwise take twice as long in plain evaluation.
 
 part of autodiff
 
@@ -52,8 +55,6 @@ inline fn Mode.by_rule(
 fn cancels<N: Scalar>(zero: N, other: N, value: F64) -> Bool {
   value == 0.0 and zero.value() == 0.0 and zero.is_known_constant() and is_finite(other)
 }
-
-// Arithmetic is inline, which takes a third off a gradient's time.
 
 pub inline fn Mode.add(edit self, a: Self.Number, b: Self.Number) -> Self.Number {
   @by_pairs(a.value() + b.value(), [(a, 1.0), (b, 1.0)], [])
@@ -136,7 +137,7 @@ pub fn Mode.powi(edit self, x: Self.Number, exponent: Int) -> Self.Number {
 }
 
 // The base may be negative only if the exponent is a whole number, and a constant.
-pub fn Mode.pow(edit self, base: Self.Number, exponent: Self.Number) -> Self.Number {
+pub inline fn Mode.pow(edit self, base: Self.Number, exponent: Self.Number) -> Self.Number {
   (x, y) = (base.value(), exponent.value())
   power = x.pow(y)
   if cancels(base, exponent, power) { return @constant(power) }
@@ -385,13 +386,13 @@ fn normalized(x: F64, y: F64, radius: F64) -> (F64, F64) {
 }
 
 // The smaller operand's value, with its derivatives. A tie goes to a, and a NaN gives NaN.
-pub fn Mode.min(edit self, a: Self.Number, b: Self.Number) -> Self.Number {
+pub inline fn Mode.min(edit self, a: Self.Number, b: Self.Number) -> Self.Number {
   if a.value() <= b.value() { return @chosen(a) }
   if b.value() < a.value() { @chosen(b) } else { @unordered(a, b) }
 }
 
 // The larger operand's value, with its derivatives. A tie goes to a, and a NaN gives NaN.
-pub fn Mode.max(edit self, a: Self.Number, b: Self.Number) -> Self.Number {
+pub inline fn Mode.max(edit self, a: Self.Number, b: Self.Number) -> Self.Number {
   if a.value() >= b.value() { return @chosen(a) }
   if b.value() > a.value() { @chosen(b) } else { @unordered(a, b) }
 }
