@@ -156,6 +156,32 @@ fn check_a_large_hessian_of_a_log_sum_exp() {
   }
 }
 
+// Nothing comes through the masked terms or the cancelled ones, so only the maximums count.
+fn mostly_flat<M: Mode>(edit m: M, xs: [M.Number]) -> M.Number {
+  unreachable = m.log_sum_exp(xs.map(x => m.offset(x, -F64.infinity())))
+  cancelled = m.sum(xs.map(x => m.sqrt(m.mul(m.constant(0.0), x))))
+  greatest = m.sum(xs.map(x => m.max(x, m.constant(0.0))))
+  m.add(m.log_sum_exp([unreachable, cancelled]), greatest)
+}
+
+fn check_a_million_masks_zeros_and_maximums() {
+  at = List.filled_by(1_000_000, i => F64(i % 7 - 3))
+  found = hessian_product(mostly_flat, at, at)
+  if found.slopes != at.map(x => if x >= 0.0 { 1.0 } else { 0.0 }) {
+    fail Wrong { what: "slopes past masks and zeros" }
+  }
+
+  if found.product.any(x => x != 0.0) { fail Wrong { what: "a product past masks and zeros" } }
+}
+
+fn check_an_overflowing_sum_of_a_million_terms() {
+  at = List.filled(1_000_000, 1e303)
+  found = hessian_product((edit m, xs) => m.sum(xs), at, at)
+  if not (found.slopes + found.product).all(x => x.is_nan()) {
+    fail Wrong { what: "a long sum's overflow" }
+  }
+}
+
 fn main() {
   check_a_million_inputs()
   check_a_long_chain()
@@ -166,4 +192,6 @@ fn main() {
   check_a_large_hessian()
   check_a_log_sum_exp_of_a_million_terms()
   check_a_large_hessian_of_a_log_sum_exp()
+  check_a_million_masks_zeros_and_maximums()
+  check_an_overflowing_sum_of_a_million_terms()
 }

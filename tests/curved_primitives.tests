@@ -148,3 +148,19 @@ test "a mode that wraps another gives second derivatives only if it hands on the
     square
   }, [3.0], [2.0])
 }
+
+test "a mode that wraps another cancels with a constant 0, and has no slope through an overflow" {
+  (x, slope) = each((2.0, 1.0), (1e160, nan))
+  found = gradient(
+    (edit m, xs) => {
+      var wrapper = OldWrapper { inner: m }
+      zero = wrapper.sqrt(wrapper.mul(wrapper.constant(0.0), xs[0]))
+      output = wrapper.add(zero, wrapper.sqrt(wrapper.square(xs[0])))
+      m = wrapper.inner
+      output
+    },
+    [x],
+  )
+
+  expect are_right(found.slopes, [slope])
+}

@@ -1,6 +1,6 @@
 // A constant 0 cancels a finite number that it multiplies, is divided by or is raised to.
 
-import autodiff { Dual, Forward, Mode, Scalar, Tape, hessian }
+import autodiff { Dual, Forward, Mode, Scalar, Tape, derivative, gradient, hessian }
 import ./helpers { Function, expect_hessian, expect_slopes, is_right }
 import ./operations { Operation, apply, plain_value }
 
@@ -150,6 +150,15 @@ test "a Dual whose rate is 0 is a constant 0 too" {
   var forward = Forward {}
   root = Example.root_of_product.of(edit forward, [Dual(0.0, rate: 0.0), Dual(2.0, rate: 1.0)])
   expect root.slope() == 0.0
+}
+
+test "another run's number is unused work too, where a constant 0 cancels it" {
+  var other = Tape()
+  (role, variable, dual) = (each(Role.all), other.input(2.0), Dual(2.0, rate: 1.0))
+  forward = derivative((edit m, x) => m.add(x, combined(edit m, role, m.constant(0.0), dual)), 3.0)
+  backward =
+    gradient((edit m, xs) => m.add(xs[0], combined(edit m, role, m.constant(0.0), variable)), [3.0])
+  expect forward.slope == 1.0 and backward.slopes == [1.0]
 }
 
 // A user's mode, whose numbers don't tell the built-in functions which are constants.
