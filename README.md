@@ -301,8 +301,8 @@ shares in every mode, so its plain evaluation takes up to twice as long as a sim
   follows them for every operand, and not that they're the right formulas.
 - The claims are about sequences of steps, since they can't speak of every closure, and those in partials.stet
   are about one mode, which just lists its calls. They carry over to your function and to the other modes
-  because generic code can do nothing else with a mode. `forward_jacobian` also needs your function to do the
-  same thing at each call.
+  because generic code can do nothing else with a mode, so long as it doesn't branch on `is_known_constant`.
+  `forward_jacobian` also needs your function to do the same thing at each call.
 - The claims on cost count only what's listed above. They wouldn't see other work or memory, such as the two
   sweeps that a Hessian or a product makes before it follows a direction.
 
