@@ -253,21 +253,21 @@ shares in every mode, so its plain evaluation takes up to twice as long as a sim
 **Proved,** of the calls that return
 - *Values.* All seven calls return exactly the values that F64's own arithmetic gives, for any sequence of
   built-in functions, constants and branches, except that `min` and `max` count 0 and -0 as a tie. A primitive
-  of your own has the value that you give it, in every mode (proved.stet).
-- *Log-sum-exp's value.* It's the formula in log_sum_exp_formula.stet. It's NaN if any term is, and otherwise
-  infinity if any is, and minus infinity if all are or there are none (proved.stet).
+  of your own has the value that you give it, in every mode (proofs/proved.stet).
+- *Log-sum-exp's value.* It's the formula in proofs/log_sum_exp_formula.stet. It's NaN if any term is, and otherwise
+  infinity if any is, and minus infinity if all are or there are none (proofs/proved.stet).
 - *The chain rule.* For any sequence of constants and primitives, each slope is the chain rule's sum, worked
-  out in F64s, to the last bit (proved.stet, chain_rule.stet). That also holds for each step of your own Dual,
+  out in F64s, to the last bit (proofs/proved.stet, proofs/chain_rule.stet). That also holds for each step of your own Dual,
   and each sweep of your own Tape. But if a partial is finite, not 0 and out of range, reverse mode uses
   wider arithmetic, which is only tested (wide.stet).
-- *The modes agree before rounding.* Forward and reverse mode's sums are equal in exact arithmetic (laws.stet).
+- *The modes agree before rounding.* Forward and reverse mode's sums are equal in exact arithmetic (proofs/laws.stet).
 - *Unused work.* A step that's on no path from an input to an output can't change that slope, even by a bit.
-  With no path at all, the slope is exactly 0 (laws.stet).
+  With no path at all, the slope is exactly 0 (proofs/laws.stet).
 - *Missing slopes.* A slope is finite or NaN. In both modes, it's NaN if it comes through a step whose value
-  is NaN, or whose partial isn't finite (laws.stet). That covers a built-in step that overflows, whose partials
-  are NaN (partials.stet), except that a log-sum-exp is only tested never to overflow.
+  is NaN, or whose partial isn't finite (proofs/laws.stet). That covers a built-in step that overflows, whose partials
+  are NaN (proofs/partials.stet), except that a log-sum-exp is only tested never to overflow.
 - *Built-in functions.* For all operands, each is one primitive whose first partials are the formulas in
-  partials.stet, with these exceptions:
+  proofs/partials.stet, with these exceptions:
   - `sum` is one for each term, and a log-sum-exp of no terms is a constant.
   - A step that overflows has NaN for each partial. For `sum`, that's one more primitive, of all the terms.
   - A step in which a constant 0 cancels a finite number is a constant. In both modes, a primitive is a constant
@@ -297,9 +297,9 @@ shares in every mode, so its plain evaluation takes up to twice as long as a sim
   but the slopes that they return are only tested.
 - Nothing bounds the rounding or an underflow, or says that a slope isn't NaN. So the modes' answers can
   differ, as "Rounding and range" shows.
-- The formulas in partials.stet and log_sum_exp_formula.stet are the code's own. The proofs show that the code
+- The formulas in proofs/partials.stet and proofs/log_sum_exp_formula.stet are the code's own. The proofs show that the code
   follows them for every operand, and not that they're the right formulas.
-- The claims are about sequences of steps, since they can't speak of every closure, and those in partials.stet
+- The claims are about sequences of steps, since they can't speak of every closure, and those in proofs/partials.stet
   are about one mode, which just lists its calls. They carry over to your function and to the other modes
   because generic code can do nothing else with a mode, so long as it doesn't branch on `is_known_constant`.
   `forward_jacobian` also needs your function to do the same thing at each call.

@@ -3,6 +3,8 @@
 // Write a function once, for any Mode, and do its arithmetic through that mode:
 //
 //     fn area<M: Mode>(edit m: M, sides: [M.Number]) -> M.Number { m.mul(sides[0], sides[1]) }
+//
+// The .stet files beside this one are the package. What it imports from proofs/ is only for claims.
 
 pub module
 
@@ -11,8 +13,10 @@ part functions, forward, reverse, jacobian, curved_tape, hessian, marks
 must only panic explicitly
 
 import splitmix
-import ./chain_rule { Edge }
-import ./log_sum_exp_formula { TotalWeight, largest, plain_log_sum_exp, total_of, weights_of }
+import ./proofs/chain_rule { Edge }
+import ./proofs/log_sum_exp_formula {
+  TotalWeight, largest, plain_log_sum_exp, total_of, weights_of,
+}
 import ./wide { Wide }
 import ./wide_partials { Rule }
 

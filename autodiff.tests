@@ -1,5 +1,5 @@
 import ./tests/helpers { Misuse, are_same, foreign_variable, misused, panic_of }
-import ./tests/operations { Operation, apply }
+import ./proofs/operations { Operation, apply }
 
 // (x² + 3) / y - 2xy
 fn rational<M: Mode>(edit m: M, inputs: [M.Number]) -> M.Number {

@@ -1,6 +1,6 @@
 import autodiff { Derivative, Gradient, Mode, derivative, gradient }
 import ./helpers { are_same, differentiate, is_close }
-import ./operations { Operation }
+import ../proofs/operations { Operation }
 
 // Works out both branches, although the root is NaN below 0, and has no slope at 0.
 fn root_or_triple<M: Mode>(edit m: M, x: M.Number) -> M.Number {

@@ -6,8 +6,8 @@ import autodiff {
 }
 import random
 import ./helpers { are_identical, are_same, differentiate, is_same }
-import ./operations { Operation, apply, plain_value }
-import ./programs { Step, run }
+import ../proofs/operations { Operation, apply, plain_value }
+import ../proofs/programs { Step, run }
 
 // A table of derivatives, with the README's choices at kinks. Each entry pairs an operand's
 // position with its partial derivative.

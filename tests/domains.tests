@@ -1,6 +1,6 @@
 import autodiff { Mode, derivative, forward_jacobian, gradient, reverse_jacobian }
 import ./helpers { are_same, differentiate }
-import ./operations { Operation }
+import ../proofs/operations { Operation }
 
 const nan = F64.nan()
 

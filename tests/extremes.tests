@@ -1,7 +1,7 @@
 // The built-in functions' slopes, from the least F64 to the greatest.
 
 import ./helpers { differentiate, is_close }
-import ./operations { Operation }
+import ../proofs/operations { Operation }
 
 // Multiplying the operands by 4 multiplies the slopes by 2 to this power.
 const scaling_laws: [(Operation, Int)] = [

@@ -1,6 +1,6 @@
 import autodiff { Mode, derivative, forward_jacobian, gradient, hessian }
 import ./helpers { differentiate, is_close }
-import ./operations { Operation, apply, plain_value }
+import ../proofs/operations { Operation, apply, plain_value }
 
 // Estimates a slope from values alone, so it shares no formula with the package.
 fn measured_slope(f: fn(F64) -> F64, x: F64) -> F64 {

@@ -5,7 +5,7 @@ import autodiff {
 import runtime
 import sim
 import tasks
-import ./operations { Operation, apply }
+import ../proofs/operations { Operation, apply }
 
 pub const foreign_dual = "this Dual belongs to another call"
 pub const foreign_variable = "this Variable was recorded on another tape"

@@ -4,7 +4,7 @@ import autodiff {
   Dual, Mode, Scalar, Variable, derivative, forward_jacobian, gradient, reverse_jacobian,
 }
 import ./helpers { Misuse, foreign_dual, foreign_variable, misused, panic_of }
-import ./operations { Operation, apply }
+import ../proofs/operations { Operation, apply }
 
 // Returns the first number that it was ever given.
 fn cached<N: Plain>(edit cache: N?, number: N) -> N {

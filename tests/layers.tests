@@ -2,7 +2,7 @@
 
 import autodiff { Mode, Tape, Variable }
 import ./helpers { panic_of }
-import ./operations { Operation, apply }
+import ../proofs/operations { Operation, apply }
 
 // Returns a tape, with x, h and y = 3h + x, where h is an operation on x and a constant.
 fn recorded(operation: Operation, at: F64, constant: F64) -> (Tape, [Variable; 3]) {

@@ -5,7 +5,7 @@ import autodiff {
 import math
 import random
 import ./helpers { are_right, are_same, expect_hessian, is_close, is_right, is_same }
-import ./spy { Named, Spy }
+import ../proofs/spy { Named, Spy }
 
 const nan = F64.nan()
 const infinity = F64.infinity()

@@ -2,7 +2,7 @@
 
 import autodiff { Mode, Scalar, evaluate }
 import ./helpers { Function, expect_hessian, expect_slopes }
-import ./operations { Operation, apply }
+import ../proofs/operations { Operation, apply }
 
 const nan = F64.nan()
 const infinity = F64.infinity()

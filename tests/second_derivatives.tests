@@ -2,7 +2,7 @@
 
 import autodiff { Mode, hessian }
 import ./helpers { are_right, expect_hessian, is_right }
-import ./operations { Operation, apply }
+import ../proofs/operations { Operation, apply }
 
 const nan = F64.nan()
 

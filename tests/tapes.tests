@@ -2,7 +2,7 @@
 
 import autodiff { Mode, Tape, Variable, gradient }
 import ./helpers { are_same, foreign_variable, panic_of }
-import ./operations { Operation, apply }
+import ../proofs/operations { Operation, apply }
 
 // At 0, a sine and a square have the same value, and different slopes.
 

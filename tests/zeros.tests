@@ -2,7 +2,7 @@
 
 import autodiff { Dual, Forward, Mode, Scalar, Tape, derivative, gradient, hessian }
 import ./helpers { Function, expect_hessian, expect_slopes, is_right }
-import ./operations { Operation, apply, plain_value }
+import ../proofs/operations { Operation, apply, plain_value }
 
 const nan = F64.nan()
 

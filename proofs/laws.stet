@@ -1,5 +1,3 @@
-// This file is only here for its proofs, and the package's users can't import it.
-//
 // proved.stet shows that forward mode gives `reported(rounded(forward(…)))` and reverse mode gives
 // `reported(narrowed(widely_rounded(backward(…))))`. These laws say what that means for a user, on
 // any graph at all.
@@ -7,7 +5,7 @@
 import ./chain_rule {
   Edge, Formula, backward, forward, narrowed, reported, rounded, widely_rounded,
 }
-import ./wide { Wide }
+import ../wide { Wide }
 
 // Whether a path leads from one node to another. A path's edges were made one after another.
 pub spec fn feeds(edges: [Edge], start: Int, end: Int) -> Bool {

@@ -4,7 +4,7 @@
 // A computation is a graph, whose nodes are its inputs and its operations. It's given as a list of
 // edges, in the order that they were made.
 
-import ./wide { Wide }
+import ../wide { Wide }
 
 // The partial derivative of the node `target` with respect to one of its operands.
 pub spec data Edge { target: Int, operand: Int, partial: F64 }

@@ -1,6 +1,6 @@
 // The claims about traces only cover calls that return, so this checks that valid traces do.
 
-import ../proved { derivative_slope, forward_jacobian_rows, gradient_slopes, reverse_jacobian_rows }
+import ./proved { derivative_slope, forward_jacobian_rows, gradient_slopes, reverse_jacobian_rows }
 
 type Small = Int where -3 <= it <= 3
 type Operands = List<(u8, Small)> where it.size <= 6

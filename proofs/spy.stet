@@ -1,5 +1,9 @@
-// A mode whose numbers keep the partial derivatives that they were given. A generic function can't
-// tell one mode from another, so it gives every mode the same ones.
+// A mode that lists the operands and first partials of each primitive, so that partials.stet can
+// say what a built-in function hands to its mode. It ignores the curvature, so it sees no second
+// partials.
+//
+// A built-in function can only tell modes apart by asking whether an operand `is_known_constant`. A
+// spy's operands can give either answer, so what's proved of them all holds in every mode.
 
 import ../autodiff { Mode, Scalar }
 

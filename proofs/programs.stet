@@ -2,7 +2,7 @@
 // A program's numbers are its inputs, followed by the result of each step, and all are outputs.
 
 import ../autodiff { Mode, Scalar }
-import ../log_sum_exp_formula { plain_log_sum_exp }
+import ./log_sum_exp_formula { plain_log_sum_exp }
 import ./operations { Operation, apply, plain_value }
 
 // Each Size is the position of an earlier number. `branch` gives its second if its first is

@@ -1,13 +1,21 @@
-// This file is only here for its proofs, and the package's users can't import it. It has the
-// claims about whole calls: their values, their slopes and their cost.
+// The claims about whole calls: their values, their slopes and their cost.
+//
+// Nothing in this folder is built into a user's program, and users can't import it.
+// - chain_rule.stet and log_sum_exp_formula.stet say what the answers should be. The package
+//   imports them for its own claims. They look like its code, and are kept apart so that one slip
+//   can't change both.
+// - This file, laws.stet and partials.stet have the claims that README.md rests on, along with
+//   those in the package's own functions.
+// - operations.stet, programs.stet, traces.stet and spy.stet turn functions into data, since a
+//   claim can't speak of every closure. The tests use them too.
 
-import ./autodiff {
+import ../autodiff {
   Mode, Scalar, Tape, derivative, evaluate, forward_jacobian, gradient, hessian, hessian_product,
   reverse_jacobian,
 }
 import ./chain_rule { reported }
-import ./tests/programs { Step, plain_run, run }
-import ./tests/traces { Call, graph_of, replay_forward, replay_on_tape }
+import ./programs { Step, plain_run, run }
+import ./traces { Call, graph_of, replay_forward, replay_on_tape }
 
 // Differentiating a function never changes its value. A claim can't speak of every closure, so
 // these are about every program: any list of built-in functions, user's primitives, constants and

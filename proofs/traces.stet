@@ -1,10 +1,17 @@
-// All that a function can do with a mode is to call `constant` and `primitive`, since the built-in
-// functions are written in terms of those. So any run of any function, whatever its branches and
-// loops, is a list of such calls, which is its trace. Its numbers are its inputs, followed by the
-// result of each call. The modes agree on values and on what's a constant, so they get one trace.
+// A run of a function as data, so that the claims on slopes can cover every function.
+//
+// A function makes its numbers with `constant`, `primitive` and `primitive_with_curvature`, since
+// the built-in functions are written in terms of those. Forward and Tape ignore the curvature, so
+// to them the third is just `primitive`. Any run in those modes, whatever its branches and loops,
+// is then a list of the first two calls, which is its trace. Its numbers are its inputs, followed
+// by the result of each call.
+//
+// A function can ask a number for its `value`, and whether it `is_known_constant`. Forward and Tape
+// give the same answers to both, so they get one trace. Other modes may not: a plain F64 never
+// knows that it's a constant, and a CurvedTape uses the curvature. No trace speaks for those.
 
 import ../autodiff { Dual, Forward, Mode, Tape, Variable, chained_rate }
-import ../chain_rule { Edge, backward, edges_to, forward, narrowed, rounded, widely_rounded }
+import ./chain_rule { Edge, backward, edges_to, forward, narrowed, rounded, widely_rounded }
 
 // Each Size is the position of an earlier number.
 pub type Call = constant(F64) | primitive(F64, List<(Size, F64)>)

@@ -1,13 +1,11 @@
-// This file is only here for its proofs, and the package's users can't import it.
-//
 // Each built-in function gives its mode the partial derivatives that are listed here, for all
 // operands. A proof about floats needs them rounded as the code rounds them, so these claims can't
 // show that a formula is the right one. tests/functions.tests measures that.
 
-import ./autodiff { Mode }
+import ../autodiff { Mode }
 import ./log_sum_exp_formula { largest, total_of, weights_of }
-import ./tests/operations { Operation, apply }
-import ./tests/spy { Named, Spy }
+import ./operations { Operation, apply }
+import ./spy { Named, Spy }
 
 // Each function but min and max is one primitive, and returns its result. A quotient or a power
 // whose partial is extreme is two, and a step that a constant 0 cancels is none. The partials of
