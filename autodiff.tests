@@ -57,6 +57,15 @@ test "a function's own failure reaches the caller" {
   expect gradient((edit m, xs) => refuse_negative(edit m, xs[0]), [-1.0]) fails Negative {}
 }
 
+// A call that stayed open would count towards the limit on nesting.
+test "calls that failed leave nothing behind" {
+  for _ in 0..200 {
+    expect gradient((edit m, xs) => refuse_negative(edit m, xs[0]), [-1.0]) fails Negative {}
+  }
+
+  expect gradient((edit m, xs) => refuse_negative(edit m, xs[0]), [3.0]).slopes == [6.0]
+}
+
 test "reverse mode gives the value and every slope" {
   expect gradient(rational, [3.0, 4.0]) == Gradient { value: -21.0, slopes: [-6.5, -6.75] }
   expect gradient((edit m, xs) => cubic(edit m, xs[0]), [2.0]).slopes == [11.0]

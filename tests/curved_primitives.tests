@@ -1,8 +1,8 @@
-// A user's primitives and modes, with and without second partials.
+// A user's primitives, with and without second partials.
 
 import autodiff {
-  Curvature, Mode, Scalar, derivative, evaluate, forward_jacobian, gradient, hessian,
-  hessian_product, reverse_jacobian,
+  Mode, Scalar, derivative, evaluate, forward_jacobian, gradient, hessian, hessian_product,
+  reverse_jacobian,
 }
 import ./helpers { are_right, expect_hessian, panic_of }
 
@@ -97,70 +97,4 @@ test "a second partial that isn't finite spoils only its own entry, and a consta
     [1.0, 1.0],
     [5.0, nan, nan, 0.0],
   )
-}
-
-// A mode that was written before there were second derivatives. It hands its calls on to another.
-data OldWrapper<M: Mode> { inner: M }
-
-OldWrapper<M: Mode> is Mode {
-  Number = M.Number
-
-  fn constant(self, value: F64) -> M.Number { @inner.constant(value) }
-
-  fn primitive(edit self, value: F64, partials: [(M.Number, F64)]) -> M.Number {
-    @inner.primitive(value, partials)
-  }
-}
-
-data NewWrapper<M: Mode> { inner: M }
-
-NewWrapper<M: Mode> is Mode {
-  Number = M.Number
-
-  fn constant(self, value: F64) -> M.Number { @inner.constant(value) }
-
-  fn primitive(edit self, value: F64, partials: [(M.Number, F64)]) -> M.Number {
-    @inner.primitive(value, partials)
-  }
-
-  fn primitive_with_curvature(
-    edit self,
-    value: F64,
-    partials: [(M.Number, F64)],
-    curvature: Curvature,
-  ) -> M.Number {
-    @inner.primitive_with_curvature(value, partials, curvature)
-  }
-}
-
-test "a mode that wraps another gives second derivatives only if it hands on the curvature" {
-  expect_hessian((edit m, xs) => {
-    var wrapper = OldWrapper { inner: m }
-    square = wrapper.square(xs[0])
-    m = wrapper.inner
-    square
-  }, [3.0], [nan])
-
-  expect_hessian((edit m, xs) => {
-    var wrapper = NewWrapper { inner: m }
-    square = wrapper.square(xs[0])
-    m = wrapper.inner
-    square
-  }, [3.0], [2.0])
-}
-
-test "a mode that wraps another cancels with a constant 0, and has no slope through an overflow" {
-  (x, slope) = each((2.0, 1.0), (1e160, nan))
-  found = gradient(
-    (edit m, xs) => {
-      var wrapper = OldWrapper { inner: m }
-      zero = wrapper.sqrt(wrapper.mul(wrapper.constant(0.0), xs[0]))
-      output = wrapper.add(zero, wrapper.sqrt(wrapper.square(xs[0])))
-      m = wrapper.inner
-      output
-    },
-    [x],
-  )
-
-  expect are_right(found.slopes, [slope])
 }

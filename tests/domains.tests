@@ -1,5 +1,6 @@
 import autodiff { Mode, derivative, forward_jacobian, gradient, reverse_jacobian }
-import ./helpers { are_same, differentiate }
+import math { pi }
+import ./helpers { are_same, differentiate, expect_hessian }
 import ../proofs/operations { Operation }
 
 const nan = F64.nan()
@@ -38,6 +39,18 @@ test "a function of two numbers has only the slopes that exist" {
   expect are_same(differentiate(:pow, -2.0, 3.0).slopes, [12.0, nan])
   expect are_same(differentiate(:pow, 0.0, 0.5).slopes, [nan, 0.0])
   expect are_same(differentiate(:pow, 0.0, 0.0).slopes, [0.0, nan])
+}
+
+test "where atan2 jumps, it has the derivatives that both sides share" {
+  (y, angle) = each((0.0, pi), (-0.0, -pi))
+  found = differentiate(:atan2, y, -2.0)
+  expect found.value == angle and found.slopes == [-0.5, 0.0]
+  expect_hessian((edit m, xs) => m.atan2(xs[0], xs[1]), [y, -2.0], [0.0, -0.25, -0.25, 0.0])
+}
+
+test "sin and cos have no value and no slope beyond 2^53" {
+  found = differentiate(each(Operation.sin, :cos), 1e16)
+  expect found.value.is_nan() and are_same(found.slopes, [nan, 0.0])
 }
 
 fn troublesome<M: Mode>(edit m: M, inputs: [M.Number]) -> List<M.Number> {

@@ -73,9 +73,10 @@ pub fn expect_hessian(f: fn(edit CurvedTape, [Variable]) -> Variable, at: [F64],
   }
 }
 
-// A numerical function as a value, so that one check can run it in several modes.
+// A numerical function as a value, so that one check can run it in several modes. Its mode can be
+// copied, so that it can be put in a wrapper.
 pub trait Function {
-  of<M: Mode>(self, edit m: M, xs: [M.Number]) -> M.Number uses nothing
+  of<M: Mode + Copy>(self, edit m: M, xs: [M.Number]) -> M.Number uses nothing
 }
 
 // Checks the value and the slopes that each mode gives.

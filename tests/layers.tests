@@ -1,7 +1,7 @@
 // A tape's slopes with respect to numbers that aren't inputs, such as a network's layers.
 
 import autodiff { Mode, Tape, Variable }
-import ./helpers { panic_of }
+import ./helpers { are_same, panic_of }
 import ../proofs/operations { Operation, apply }
 
 // Returns a tape, with x, h and y = 3h + x, where h is an operation on x and a constant.
@@ -24,6 +24,24 @@ test "a maximum that chooses a constant is a constant" {
   expect tape.slopes(y, [x]) == [1.0]
   expect panic_of(() => tape.slopes(y, [h]))
     == "a slope is with respect to an input, not a constant"
+}
+
+test "so is a number that's scaled by a plain 0" {
+  var tape = Tape()
+  x = tape.input(2.0)
+  h = tape.scale(x, 0.0)
+  y = tape.add(h, x)
+  expect tape.slopes(y, [x]) == [1.0]
+  expect panic_of(() => tape.slopes(y, [h]))
+    == "a slope is with respect to an input, not a constant"
+}
+
+test "a sum records a step for each term, and one more if it overflows" {
+  (at, size, slope) = each(([1.0, 2.0, 3.0], 6, 1.0), ([1e308, 1e308, 1.0], 7, F64.nan()))
+  var tape = Tape()
+  xs = tape.inputs(at)
+  total = tape.sum(xs)
+  expect tape.size() == size and are_same(tape.slopes(total, xs), [slope; 3])
 }
 
 // Ties are likely, and so are numbers that a step leaves as they are.

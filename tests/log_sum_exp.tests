@@ -62,6 +62,7 @@ test "a log-sum-exp has no kink at a tie, and keeps a tiny term beside 0" {
   (x, value, slope) = each(
     (0.0, 0.6931471805599453, 0.5),
     (-40.0, 4.248354255291589e-18, 4.248354255291589e-18),
+    (40.0, 40.0, 1.0),
     (710.0, 710.0, 1.0),
   )
 
@@ -184,6 +185,16 @@ test "a log-sum-exp has second derivatives for terms of any size" {
 test "a constant term has its share in a log-sum-exp's second derivative" {
   expect_hessian(softplus, [0.0], [0.25])
   expect_hessian(softplus, [-40.0], [4.248354255291589e-18])
+}
+
+test "a second derivative's rounding is relative to the larger share" {
+  expect_hessian(softplus, [40.0], [0.0])
+}
+
+test "a share is 0 from about 745 below the value" {
+  expect_shares([0.0, -746.0], 0.0, [1.0, 0.0])
+  expect_hessian(of_inputs, [0.0, -746.0], [0.0; 4])
+  expect in_every_call([0.0, -744.0]).slopes[1] > 0.0
 }
 
 test "second derivatives pass through a log-sum-exp, even with a repeated term" {

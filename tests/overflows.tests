@@ -9,6 +9,7 @@ const infinity = F64.infinity()
 
 type Example =
   | softmax
+  | logistic
   | root_of_square
   | logarithm_of_product
   | bell
@@ -23,6 +24,7 @@ Example is Function {
     (x, y) = (xs[0], xs[1])
     match self {
       :softmax => m.div(m.exp(x), m.add(m.exp(x), m.exp(y)))
+      :logistic => m.div(m.constant(1.0), m.offset(m.exp(m.neg(x)), 1.0))
       :root_of_square => m.add(m.sqrt(m.square(x)), m.square(y))
       :logarithm_of_product => m.ln(m.mul(x, y))
       :bell => m.exp(m.neg(m.square(x)))
@@ -41,6 +43,12 @@ test "a quotient whose divisor has overflowed doesn't look flat" {
   expect_slopes(f, [709.0, 709.0], 0.5, [0.25, -0.25])
   expect_slopes(f, [709.5, 709.5], 0.0, [nan, nan])
   expect_hessian((edit m, xs) => f.of(edit m, xs), [709.5, 709.5], [nan; 4])
+}
+
+test "nor does a logistic function whose exponential has overflowed" {
+  f = Example.logistic
+  expect_slopes(f, [-710.0, 3.0], 0.0, [nan, 0.0])
+  expect_hessian((edit m, xs) => f.of(edit m, xs), [-710.0, 3.0], [nan, 0.0, 0.0, 0.0])
 }
 
 test "an overflow spoils just the derivatives that come through it" {
@@ -100,7 +108,9 @@ fn Step.operands(self) -> Int {
 data Flattened { step: Step }
 
 Flattened is Function {
-  fn of<M: Mode>(self, edit m: M, xs: [M.Number]) -> M.Number { m.atan(@step.of(edit m, xs)) }
+  fn of<M: Mode + Copy>(self, edit m: M, xs: [M.Number]) -> M.Number {
+    m.atan(@step.of(edit m, xs))
+  }
 }
 
 // Checks each step that overflows at this point, and returns how many do.

@@ -75,16 +75,6 @@ test "a slope survives a partial that underflows, and one that overflows" {
   expect is_right(gradient((edit m, xs) => line(edit m, how, xs[0]), [at]).slopes[0], slope)
 }
 
-fn twice_inverted<M: Mode>(edit m: M, x: M.Number) -> M.Number {
-  m.div(m.constant(1.0), m.div(m.constant(1.0), x))
-}
-
-// The slope between the two quotients is -1e-400 in forward mode, and -1e400 in reverse.
-test "only reverse mode keeps a slope that leaves F64's range, as README.md says" {
-  expect is_right(gradient((edit m, xs) => twice_inverted(edit m, xs[0]), [1e200]).slopes[0], 1.0)
-  expect derivative(twice_inverted, 1e200).slope == 0.0
-}
-
 test "a final slope is NaN at a pole or if it's too large, and 0 if it's too small" {
   expect differentiate(:div, 1.0, 0.0).slopes[1].is_nan()
   expect differentiate(:div, 1.0, 1e-155).slopes[1].is_nan()

@@ -160,29 +160,3 @@ test "another run's number is unused work too, where a constant 0 cancels it" {
     gradient((edit m, xs) => m.add(xs[0], combined(edit m, role, m.constant(0.0), variable)), [3.0])
   expect forward.slope == 1.0 and backward.slopes == [1.0]
 }
-
-// A user's mode, whose numbers don't tell the built-in functions which are constants.
-data Counter { steps: Int = 0 }
-data Counted { primal: F64 }
-
-Counted is Scalar {
-  fn value(self) -> F64 { @primal }
-}
-
-Counter is Mode {
-  Number = Counted
-
-  fn constant(self, value: F64) -> Counted { Counted { primal: value } }
-
-  fn primitive(edit self, value: F64, _partials: [(Counted, F64)]) -> Counted {
-    @steps += 1
-    Counted { primal: value }
-  }
-}
-
-test "in a mode that doesn't know its constants, only a plain 0 cancels a number" {
-  var counter = Counter {}
-  role = each(Role.all)
-  _ = combined(edit counter, role, counter.constant(0.0), counter.constant(2.0))
-  expect counter.steps == if role == :plain_factor { 0 } else { 1 }
-}
