@@ -8,7 +8,8 @@
 
 pub module
 
-part functions, forward, reverse, jacobian, curved_tape, hessian, marks
+part functions, sums, steps, split_partials
+part forward, reverse, jacobian, curved_tape, hessian, marks
 
 must only panic explicitly
 

@@ -1,60 +1,10 @@
-// The built-in functions. Each is made of primitives like those that a user would write.
+// The formulas of the built-in functions that have one or two operands. The others are in
+// sums.stet.
 //
 // The cheap ones are inline, which takes a third off a gradient's time. So is `pow`, which would
 // otherwise take twice as long in plain evaluation.
 
 part of autodiff
-
-// A primitive of one or two operands, and perhaps a plain number. It has no partials if it
-// overflows, since a later step that's flat at infinity would turn them into a plausible 0.
-inline fn Mode.built_in_step(
-  edit self,
-  value: F64,
-  partials: [(Self.Number, F64)],
-  second_partials: SecondPartials,
-  plain: F64 = 0.0,
-) -> Self.Number {
-  if not (is_infinite(value) and plain.is_finite() and partials.all(((x, _)) => is_finite(x))) {
-    return @primitive_with_curvature(value, partials, Curvature { second_partials })
-  }
-
-  // A `map` would slow down the steps that don't overflow, even in plain evaluation.
-  match partials {
-    [(a, _)] => @primitive(value, [(a, F64.nan())])
-    [(a, _), (b, _)] => @primitive(value, [(a, F64.nan()), (b, F64.nan())])
-    else => panic("a built-in function has one or two operands")
-  }
-}
-
-fn is_infinite(value: F64) -> Bool { not (value.is_finite() or value.is_nan()) }
-
-fn is_finite<N: Scalar>(x: N) -> Bool { x.value().is_finite() }
-
-// A step that lists its second partials, as `curved_primitive` does.
-inline fn Mode.by_pairs(
-  edit self,
-  value: F64,
-  partials: [(Self.Number, F64)],
-  pairs: [(Int, Int, F64)],
-) -> Self.Number {
-  @built_in_step(value, partials, :pairs(pairs))
-}
-
-// A step whose partials, for second derivatives, are in wide_partials.stet.
-inline fn Mode.by_rule(
-  edit self,
-  value: F64,
-  partials: [(Self.Number, F64)],
-  rule: Rule,
-) -> Self.Number {
-  @built_in_step(value, partials, :by_rule(rule))
-}
-
-// Whether `zero` is a constant 0 that cancels `other`, in a step that has this value. The value is
-// then 0 wherever `other` moves nearby, so it's a constant, and `other` is unused work.
-fn cancels<N: Scalar>(zero: N, other: N, value: F64) -> Bool {
-  value == 0.0 and zero.value() == 0.0 and zero.is_known_constant() and is_finite(other)
-}
 
 pub inline fn Mode.add(edit self, a: Self.Number, b: Self.Number) -> Self.Number {
   @by_pairs(a.value() + b.value(), [(a, 1.0), (b, 1.0)], [])
@@ -97,21 +47,6 @@ pub inline fn Mode.scale(edit self, x: Self.Number, factor: F64) -> Self.Number 
 
 pub inline fn Mode.square(edit self, x: Self.Number) -> Self.Number {
   @by_rule(x.value() * x.value(), [(x, 2.0 * x.value())], :square(x.value()))
-}
-
-// Adds the terms from first to last. The sum of none is 0.
-pub fn Mode.sum(edit self, terms: [Self.Number]) -> Self.Number {
-  var total = @constant(0.0)
-  for term in terms {
-    total = @curved_primitive(total.value() + term.value(), [(total, 1.0), (term, 1.0)], [])
-  }
-
-  // It overflows as a whole. With `add`, the terms after the overflow would keep their partials.
-  if is_infinite(total.value()) and terms.all(is_finite) {
-    return @primitive(total.value(), terms.map(term => (term, F64.nan())))
-  }
-
-  total
 }
 
 // Powers and logarithms.
@@ -160,40 +95,6 @@ fn power_slope(x: F64, y: F64, power: F64) -> F64 {
   if one_power_less.is_finite() { y * one_power_less } else { y * power / x }
 }
 
-fn is_normal(x: F64) -> Bool { x.is_finite() and x.abs() >= F64.smallest_normal() }
-
-// A quotient's or a power's partial, y value / x, can be from 1e-580 to 1e580 in size while x and
-// the value are in range. One that's beyond `huge` or its reciprocal is applied as two factors.
-//
-// The two functions for that are inline, and use only arithmetic, so plain evaluation drops them.
-const huge = F64(1).ldexp(1000)
-
-// Pairs x with its partial, where the value varies as xʸ. If that's extreme, this applies the first
-// factor, and pairs the result with the second. Second derivatives need no factors, so to them the
-// first step does nothing.
-inline fn Mode.split_if_extreme(
-  edit self,
-  x: Self.Number,
-  y: F64,
-  value: F64,
-  partial: F64,
-) -> (Self.Number, F64) {
-  (first, second) = slope_factors(x.value(), y, value) else return (x, partial)
-  (@by_rule(x.value(), [(x, first)], :identity), second)
-}
-
-// Both factors shrink a slope, or both enlarge it, so the slope between them is in range if those
-// on either side are. A sweep meets the second one first, and that's extreme enough for wide.stet.
-inline fn slope_factors(x: F64, y: F64, value: F64) -> (F64, F64)? {
-  (above, below) = ((y * value).abs(), x.abs())
-  is_tiny = above * huge < below
-  if not (is_tiny or above > below * huge) { return none }
-
-  // There's no slope to save at a pole, or if the value itself has left F64's range.
-  if not (is_normal(x) and is_normal(y) and is_normal(value)) { return none }
-  if is_tiny { (y * value * huge / x, 1.0 / huge) } else { (y * (value / (x * huge)), huge) }
-}
-
 pub fn Mode.exp(edit self, x: Self.Number) -> Self.Number {
   power = x.value().exp()
   @by_pairs(power, [(x, power)], [(0, 0, power)])
@@ -212,64 +113,6 @@ pub fn Mode.ln(edit self, x: Self.Number) -> Self.Number {
 // ln(1 + x), which stays accurate near 0.
 pub fn Mode.log1p(edit self, x: Self.Number) -> Self.Number {
   @by_rule(x.value().log1p(), [(x, 1.0 / (1.0 + x.value()))], :logarithm(1.0 + x.value()))
-}
-
-// ln(exp(x1) + … + exp(xn)), for terms of any size. A term's partial is its share of that sum, so
-// minus infinity masks a term out. With no terms, or only masked ones, it's minus infinity.
-pub fn Mode.log_sum_exp(edit self, terms: [Self.Number]) -> Self.Number {
-  claim identical(result.value(), plain_log_sum_exp(terms.map(term => term.value())))
-
-  if terms.is_empty() { return @constant(-F64.infinity()) }
-
-  peak = peak_of(terms)
-  curvature = Curvature { second_partials: :of_shares }
-  if peak == -F64.infinity() {
-    // This isn't a constant, which would hide a slope that a term is missing.
-    return @primitive_with_curvature(peak, terms.map(term => (term, 0.0)), curvature)
-  }
-
-  if not peak.is_finite() {
-    return @primitive(peak, terms.map(term => (term, F64.nan())))
-  }
-
-  // A share isn't taken as exp(term - value), since a large value has rounded the logarithm away.
-  var shares = terms.map(term => (term, (term.value() - peak).exp()))
-  prove identical(shares.map(share => share.1), weights_of(terms.map(term => term.value())))
-  rest = total_less_one(shares)
-  for edit share in shares { share.1 /= 1.0 + rest }
-  @primitive_with_curvature(peak + rest.log1p(), shares, curvature)
-}
-
-// The largest value, or NaN if any is.
-fn peak_of<N: Scalar>(terms: [N]) -> F64 {
-  claim identical(result, largest(terms.map(term => term.value())))
-
-  var peak = -F64.infinity()
-  for term in terms { peak = max(peak, term.value()) }
-  peak
-}
-
-// Adds up the terms' weights, apart from the peak's own 1, which would round a small total away.
-fn total_less_one<N: Scalar>(weights: [(N, F64)]) -> F64 {
-  spec plain = weights.map(((_, weight)) => weight)
-  claim identical(result, total_of(plain).less_one())
-
-  var ones = 0.0, sum = 0.0, excess = 0.0
-  for done, (_, weight) in weights {
-    invariant identical(TotalWeight { ones, sum, excess }, total_of(plain[..done]))
-
-    if weight == 1.0 {
-      ones += 1.0
-      continue
-    }
-
-    // This is Kahan's summation. A plain sum of a million terms can lose five digits.
-    added = weight - excess
-    excess = (sum + added) - sum - added
-    sum += added
-  }
-
-  (ones - 1.0) + sum
 }
 
 // Trigonometry, in radians.
