@@ -67,9 +67,11 @@ pub trait Mode {
 // What a primitive says about its second partials.
 pub type Curvature { second_partials: SecondPartials }
 
-// A built-in function whose partials may not fit in an F64 gives a rule for them. A log-sum-exp has
-// too many pairs to list, but their second partials follow from its shares.
-type SecondPartials = unknown | pairs([(Int, Int, F64)]) | by_rule(Rule) | of_shares
+type SecondPartials =
+  | unknown
+  | pairs([(Int, Int, F64)])  // As `curved_primitive` takes them, so a linear step has [].
+  | by_rule(Rule)  // For a built-in function whose partials may not fit in an F64.
+  | of_shares  // A log-sum-exp has too many pairs to list, but they follow from its shares.
 
 // Applies an operation of your own that has second derivatives. Each of `second_partials` has the
 // positions of two operands in `partials`, and the second partial with respect to those. Give a

@@ -19,7 +19,7 @@ inline fn Mode.split_if_extreme(
   partial: F64,
 ) -> (Self.Number, F64) {
   (first, second) = slope_factors(x.value(), y, value) else return (x, partial)
-  (@by_rule(x.value(), [(x, first)], :identity), second)
+  (@built_in_step(x.value(), [(x, first)], :by_rule(:identity)), second)
 }
 
 // Both factors shrink a slope, or both enlarge it, so the slope between them is in range if those

@@ -1,4 +1,5 @@
-// The built-in functions that take any number of terms.
+// The built-in functions that take any number of terms. They don't use `built_in_step`, since a sum
+// overflows as a whole, and a log-sum-exp never does.
 
 part of autodiff
 
@@ -11,7 +12,7 @@ pub fn Mode.sum(edit self, terms: [Self.Number]) -> Self.Number {
 
   // It overflows as a whole. With `add`, the terms after the overflow would keep their partials.
   if is_infinite(total.value()) and terms.all(is_finite) {
-    return @primitive(total.value(), terms.map(term => (term, F64.nan())))
+    return @primitive(total.value(), terms.map(no_partial))
   }
 
   total
@@ -31,9 +32,7 @@ pub fn Mode.log_sum_exp(edit self, terms: [Self.Number]) -> Self.Number {
     return @primitive_with_curvature(peak, terms.map(term => (term, 0.0)), curvature)
   }
 
-  if not peak.is_finite() {
-    return @primitive(peak, terms.map(term => (term, F64.nan())))
-  }
+  if not peak.is_finite() { return @primitive(peak, terms.map(no_partial)) }
 
   // A share isn't taken as exp(term - value), since a large value has rounded the logarithm away.
   var shares = terms.map(term => (term, (term.value() - peak).exp()))
