@@ -31,7 +31,7 @@ pub inline fn Mode.div(edit self, a: Self.Number, b: Self.Number) -> Self.Number
   if cancels(a, b, quotient) { return @constant(quotient) }
 
   // The textbook's -a / b² would overflow or underflow long before the slope itself does.
-  by_b = @split_if_extreme(b, -1.0, quotient, -quotient / b.value())
+  by_b = @split_if_needed(b, -1.0, quotient, -quotient / b.value())
   @built_in_step(quotient, [(a, 1.0 / b.value()), by_b], :by_rule(:quotient(a.value(), b.value())))
 }
 
@@ -73,7 +73,7 @@ pub fn Mode.powi(edit self, x: Self.Number, exponent: Int) -> Self.Number {
     else => power / x.value()
   }
 
-  by_x = @split_if_extreme(x, F64(exponent), power, F64(exponent) * one_power_less)
+  by_x = @split_if_needed(x, F64(exponent), power, F64(exponent) * one_power_less)
   @built_in_step(power, [by_x], :by_rule(:power(x.value(), F64(exponent), power)))
 }
 
@@ -85,7 +85,7 @@ pub inline fn Mode.pow(edit self, base: Self.Number, exponent: Self.Number) -> S
 
   // 0 to any positive power is 0, where the formula would give 0 times infinity.
   by_exponent = if x == 0.0 and y > 0.0 { 0.0 } else { power * x.ln() }
-  by_base = @split_if_extreme(base, y, power, power_slope(x, y, power))
+  by_base = @split_if_needed(base, y, power, power_slope(x, y, power))
   @built_in_step(power, [by_base, (exponent, by_exponent)], :by_rule(:power(x, y, power)))
 }
 

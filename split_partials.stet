@@ -1,17 +1,21 @@
-// Slopes through a quotient or a power whose own partial may not fit in an F64.
+// A quotient's or a power's partial, y value / x, can be from 1e-580 to 1e580 in size while x and
+// the value are in range. One that may not fit in an F64 is split into two factors, each in a step
+// of its own.
+//
+// The functions here are inline, and use only arithmetic, so plain evaluation drops them.
 
 part of autodiff
 
-// A quotient's or a power's partial, y value / x, can be from 1e-580 to 1e580 in size while x and
-// the value are in range. One that's beyond `huge` or its reciprocal is applied as two factors.
-//
-// The two functions for that are inline, and use only arithmetic, so plain evaluation drops them.
+// A partial is split if it's beyond this or its reciprocal, and that's then its second factor. It's
+// a power of 2, so it rounds nothing, and it's large enough that the first factor fits. It has to
+// be beyond the 1e290 at which wide.stet calls a partial extreme, so that a sweep, which meets the
+// second factor first, gives the slope an exponent. A partial between the two limits is extreme
+// too, but fits as it is.
 const huge = F64(1).ldexp(1000)
 
-// Pairs x with its partial, where the value varies as xʸ. If that's extreme, this applies the first
-// factor, and pairs the result with the second. Second derivatives need no factors, so to them the
-// first step does nothing.
-inline fn Mode.split_if_extreme(
+// Pairs x with its partial, where the value varies as xʸ. If that's split, this applies the first
+// factor, and pairs the result with the second.
+inline fn Mode.split_if_needed(
   edit self,
   x: Self.Number,
   y: F64,
@@ -19,11 +23,11 @@ inline fn Mode.split_if_extreme(
   partial: F64,
 ) -> (Self.Number, F64) {
   (first, second) = slope_factors(x.value(), y, value) else return (x, partial)
-  (@built_in_step(x.value(), [(x, first)], :by_rule(:identity)), second)
+  (@built_in_step(x.value(), [(x, first)], :by_rule(:first_factor)), second)
 }
 
 // Both factors shrink a slope, or both enlarge it, so the slope between them is in range if those
-// on either side are. A sweep meets the second one first, and that's extreme enough for wide.stet.
+// on either side are.
 inline fn slope_factors(x: F64, y: F64, value: F64) -> (F64, F64)? {
   (above, below) = ((y * value).abs(), x.abs())
   is_tiny = above * huge < below

@@ -1,9 +1,15 @@
-// A sweep's slopes, which can leave F64's range for a while. That of 1 / (1 + exp(400)) is -4e-348
-// after the division, and the exponential brings it back to -2e-174.
+// Numbers that can leave F64's range for a while, and two kinds of arithmetic on them.
 //
-// A slope gets an exponent of its own only from an extreme partial, and drops it as soon as it's in
-// range again. All other arithmetic is F64's, to the last bit. Forward mode does without this,
-// since it would slow each operation by about a third.
+// - A gradient's sweep uses `plus_product`. The slope of 1 / (1 + exp(400)) is -4e-348 after the
+//   division, and the exponential brings it back to -2e-174. A slope gets an exponent of its own
+//   only from an extreme partial, so that on any other tape a sweep is F64's arithmetic, to the
+//   last bit, overflow and all. Forward mode does without this, since it would slow each operation
+//   by about a third.
+// - Second derivatives use `plus`, `times` and `over`. These give a result an exponent of its own
+//   wherever an F64 would lose it. They round as F64's do, and treat infinities and NaNs in the
+//   same way.
+//
+// In both, a number drops its exponent as soon as it's in range again.
 
 must only panic explicitly
 
@@ -13,10 +19,24 @@ pub data Wide { fraction: F64, exponent: i32 = 0 }
 pub const zero = Wide { fraction: 0.0 }
 pub const one = Wide { fraction: 1.0 }
 
+pub fn of(x: F64) -> Wide { Wide { fraction: x } }
+
 // The nearest F64, which may be 0 or infinite.
 pub fn Wide.narrowed(self) -> F64 {
   if @exponent == 0 { @fraction } else { @fraction.ldexp(@exponent) }
 }
+
+// The range that README.md's promises are about. It stops some 18 digits short of F64's at each
+// end.
+fn is_in_range(x: F64) -> Bool { 1e-290 <= x.abs() <= 1e290 }
+
+// Whether a partial makes a sweep use exponents. It may still fit in an F64 with room to spare.
+// split_partials.stet has a higher limit, for those that may not.
+pub fn is_extreme(partial: F64) -> Bool {
+  not is_in_range(partial) and partial != 0.0 and partial.is_finite()
+}
+
+// A sweep's arithmetic.
 
 // Returns this slope plus one more term of the chain rule.
 pub fn Wide.plus_product(self, partial: F64, factor: Wide) -> Wide {
@@ -27,26 +47,24 @@ pub fn Wide.plus_product(self, partial: F64, factor: Wide) -> Wide {
   Wide { fraction: @fraction + partial * factor.fraction }
 }
 
+// This isn't `times` and then `plus`, which differ from it in two ways that matter. They keep a sum
+// as a plain F64 for as long as it's finite, and here one that's out of range needs an exponent, or
+// the next `plus_product` could overflow. They also keep an infinity, perhaps with an exponent, and
+// the proof that a missing slope is never hidden needs it to be a plain NaN.
 fn Wide.plus_wide_product(self, partial: F64, factor: Wide) -> Wide {
   if not (@fraction.is_finite() and partial.is_finite() and factor.fraction.is_finite()) {
     return Wide { fraction: F64.nan() }
   }
 
-  (sum, sum_exponent) = @frexp()
   (left, left_exponent) = partial.frexp()
   (right, right_exponent) = factor.frexp()
-  (term, term_exponent) = (left * right, left_exponent + right_exponent)
-
-  // A 0 has no exponent to line the other number up with.
+  (term, exponent) = (left * right, left_exponent + right_exponent)
   if term == 0.0 { return self }
-  exponent = if sum == 0.0 { term_exponent } else { max(sum_exponent, term_exponent) }
-  ldexp(sum.ldexp(sum_exponent - exponent) + term.ldexp(term_exponent - exponent), exponent)
+  if @fraction == 0.0 { return ldexp(term, exponent) }
+  lined_up_sum(@frexp(), (term, exponent))
 }
 
-// Second derivatives use the rest of this arithmetic, where any result that's out of range gets an
-// exponent of its own. It rounds as F64's does, and treats infinities and NaNs in the same way.
-
-pub fn of(x: F64) -> Wide { Wide { fraction: x } }
+// The arithmetic of second derivatives.
 
 pub fn Wide.plus(self, other: Wide) -> Wide {
   // A sum of F64s loses nothing to underflow.
@@ -55,9 +73,7 @@ pub fn Wide.plus(self, other: Wide) -> Wide {
 
   if @fraction == 0.0 { return other }
   if other.fraction == 0.0 { return self }
-  ((left, left_exponent), (right, right_exponent)) = (@frexp(), other.frexp())
-  exponent = max(left_exponent, right_exponent)
-  ldexp(left.ldexp(left_exponent - exponent) + right.ldexp(right_exponent - exponent), exponent)
+  lined_up_sum(@frexp(), other.frexp())
 }
 
 pub fn Wide.times(self, other: Wide) -> Wide {
@@ -76,6 +92,15 @@ pub fn Wide.over(self, other: Wide) -> Wide {
   ldexp(left / right, left_exponent - right_exponent)
 }
 
+// What both kinds share.
+
+// Adds two numbers that are each a fraction and an exponent. Neither may be 0, whose exponent means
+// nothing, and could shift all the other's digits away. Without `inline`, products are slower.
+inline fn lined_up_sum(left: (F64, Int), right: (F64, Int)) -> Wide {
+  exponent = max(left.1, right.1)
+  ldexp(left.0.ldexp(left.1 - exponent) + right.0.ldexp(right.1 - exponent), exponent)
+}
+
 fn Wide.frexp(self) -> (F64, Int) {
   (fraction, exponent) = @fraction.frexp()
   (fraction, exponent + @exponent)
@@ -89,10 +114,4 @@ fn ldexp(fraction: F64, exponent: Int) -> Wide {
   }
 
   Wide { fraction: plain }
-}
-
-fn is_in_range(x: F64) -> Bool { 1e-290 <= x.abs() <= 1e290 }
-
-pub fn is_extreme(partial: F64) -> Bool {
-  not is_in_range(partial) and partial != 0.0 and partial.is_finite()
 }

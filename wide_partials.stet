@@ -1,20 +1,19 @@
 // The partials of quotients, powers, square roots and logarithms, for second derivatives. They're
-// often too large or too small for an F64 where the answer isn't: ln's second partial at exp(400)
-// is
-// -4e-348. So they're worked out from the operands, in wide.stet's arithmetic.
+// often too large or too small for an F64 where the answer isn't, as ln's second partial of -4e-348
+// is at exp(400). So they're worked out from the operands, in wide.stet's arithmetic.
 
 must only panic explicitly
 
 import ./wide { Wide, of }
 
-// An operation, with its operands' values. `power` has the power's own value too.
+// An operation, with its operands' values.
 pub type Rule =
-  | quotient(F64, F64)
-  | power(F64, F64, F64)
+  | quotient(dividend: F64, divisor: F64)
+  | power(base: F64, exponent: F64, value: F64)
   | square(F64)
   | square_root(F64)
   | logarithm(F64)
-  | identity
+  | first_factor  // The step that split_partials.stet puts before a quotient or a power.
 
 // With respect to the first operand, a, and the second, b. A pair that has no term is none.
 pub data Partials {
@@ -31,7 +30,7 @@ pub fn Rule.partials(self) -> Partials {
       (by_a, by_b) = (wide.one.over(of(b)), of(-a).over(of(b)).over(of(b)))
       Partials { by_a, by_b, by_ab: by_a.over(of(-b)), by_bb: of(2.0).times(by_b).over(of(-b)) }
     }
-    :power(x, y, value) => of_power(x, y, value)
+    :power(base, exponent, value) => of_power(base, exponent, value)
     :square(x) => Partials { by_a: of(2.0).times(of(x)), by_aa: of(2.0) }
     :square_root(x) => Partials {
       by_a: of(0.5 / x.sqrt()),
@@ -41,7 +40,10 @@ pub fn Rule.partials(self) -> Partials {
       by_a = wide.one.over(of(x))
       Partials { by_a, by_aa: by_a.over(of(-x)) }
     }
-    :identity => Partials { by_a: wide.one }
+
+    // The next step's rule has its whole partial, and not just the second factor. So this step has
+    // to hand its operand on unchanged.
+    :first_factor => Partials { by_a: wide.one }
   }
 }
 

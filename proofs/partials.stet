@@ -8,7 +8,7 @@ import ./operations { Operation, apply }
 import ./spy { Named, Spy }
 
 // Each function but min and max is one primitive, and returns its result. A quotient or a power
-// whose partial is extreme is two, and a step that a constant 0 cancels is none. The partials of
+// whose partial is split is two, and a step that a constant 0 cancels is none. The partials of
 // one that overflows are NaN.
 pub fn built_in(edit spy: Spy, operation: Operation, a: Named, b: Named) -> Named {
   require operation is not :min | :max
