@@ -51,7 +51,8 @@ pub trait Mode {
     claim identical(result.value(), value)
 
   // A primitive that has second partials. A mode of your own only needs to define this if it wraps
-  // another, to hand the call on. It's inline so that the other modes never work them out.
+  // another, to hand the call on. Leave `partials` just as they are, since the curvature refers to
+  // them by position. It's inline so that the other modes never work out second partials.
   inline primitive_with_curvature(
     edit self,
     value: F64,

@@ -51,7 +51,7 @@ pub CurvedTape is Mode {
     @record(target, output, partials, curvature.second_partials)
 
     // Two numbers that have the same history have to have the same second derivatives too.
-    history = with_partials(output.history, @links[links_before..], @bends[bends_before..])
+    history = history_with_curvature(output.history, @links[links_before..], @bends[bends_before..])
     @tape.histories[target] = history
     Variable { ..output, history }
   }
@@ -61,17 +61,23 @@ spec fn listed(second_partials: SecondPartials) -> Int {
   if second_partials is :pairs(pairs) { pairs.size } else { 0 }
 }
 
-fn with_partials(start: History, links: [WideLink], bends: [Bend]) -> History {
+// Hashes a step's links and bends into the history that the Tape gave it.
+fn history_with_curvature(start: History, links: [WideLink], bends: [Bend]) -> History {
   var history = start
-  for link in links { history = with_partial(history, link.operand, link.partial) }
+  for link in links {
+    history = history_with_partial(history, link.operand, link.partial)
+  }
+
   for bend in bends {
-    history = extended(with_partial(history, bend.operand, bend.partial), u64(bend.along), start)
+    history =
+      extended(history_with_partial(history, bend.operand, bend.partial), u64(bend.along), start)
   }
 
   history
 }
 
-fn with_partial(history: History, operand: Size, partial: Wide) -> History {
+// Hashes in one partial, and the position of the operand that it's for.
+fn history_with_partial(history: History, operand: Size, partial: Wide) -> History {
   place = extended(0, u64(operand), splitmix.mix(u64.wrap(partial.exponent)))
   extended(history, partial.fraction.bits(), place)
 }
@@ -126,15 +132,16 @@ fn CurvedTape.record(
       }
     }
     :by_rule(rule) => match partials {
-      [(a, _)] => @follow(rule, target, a, @constant(0.0))
-      [(a, _), (b, _)] => @follow(rule, target, a, b)
+      [(a, _)] => @record_rule(target, rule, a, none)
+      [(a, _), (b, _)] => @record_rule(target, rule, a, b)
       else => panic("a built-in function has one or two operands")
     }
-    :of_shares => @follow_shares(target, output, partials)
+    :of_shares => @record_shares(target, output, partials)
   }
 }
 
-fn CurvedTape.follow_shares(edit self, target: Size, output: Variable, shares: [(Variable, F64)]) {
+// Records a log-sum-exp, whose partials are its terms' shares.
+fn CurvedTape.record_shares(edit self, target: Size, output: Variable, shares: [(Variable, F64)]) {
   require target < @tape.size()
 
   for (x, share) in shares {
@@ -146,13 +153,17 @@ fn CurvedTape.follow_shares(edit self, target: Size, output: Variable, shares: [
   }
 }
 
-fn CurvedTape.follow(edit self, rule: Rule, target: Size, a: Variable, b: Variable) {
+// Records a step of one or two operands, with the rule's partials in place of the F64s that it
+// gave.
+fn CurvedTape.record_rule(edit self, target: Size, rule: Rule, a: Variable, second: Variable?) {
   require target < @tape.size()
 
   found = rule.partials()
   @link(target, a, found.by_a)
-  @link(target, b, found.by_b)
   if found.by_aa is some(partial) { @bend(target, a, a, partial) }
+
+  b = second else return
+  @link(target, b, found.by_b)
   if found.by_bb is some(partial) { @bend(target, b, b, partial) }
   if found.by_ab is some(partial) {
     @bend(target, a, b, partial)

@@ -61,6 +61,9 @@ pub fn hessian_product<E>(
 
   if direction.size != at.size { panic("a direction needs one rate for each input") }
   run = recorded(f, at)
+
+  // This never panics, as `recorded` claims. But the prover won't use a claim to meet what
+  // `product` requires here, since users make instances of this function that it hasn't seen.
   if run.slopes.size != at.size { panic("a run has a slope for each input") }
   HessianProduct { value: run.value, slopes: run.slopes, product: run.product(direction) }
 }
