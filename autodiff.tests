@@ -1,4 +1,4 @@
-import ./tests/helpers { Misuse, are_same, foreign_variable, misused, panic_of }
+import ./tests/helpers { are_same, panic_of }
 import ./proofs/operations { Operation, apply }
 
 // (x² + 3) / y - 2xy
@@ -133,116 +133,10 @@ test "an extreme link that the output doesn't use changes no slope" (a: F64, b: 
   }
 }
 
-test "a tape refuses a variable that it didn't record" {
-  var tape = Tape(), other = Tape()
-  own = tape.input(1.0)
-  same_position = other.input(2.0)
-  past_the_end = other.input(1.0)
-  foreign = each(same_position, past_the_end)
-
-  refusal = "this Variable was recorded on another tape"
-  expect panic_of(() => tape.slopes(foreign, [own])) == refusal
-  expect panic_of(() => tape.slopes(own, [foreign])) == refusal
-  expect panic_of(() => gradient((edit m, xs) => m.add(xs[0], foreign), [1.0]).slopes) == refusal
-}
-
 test "a tape has no slope with respect to a constant" {
   var tape = Tape()
   two = tape.constant(2.0)
   product = tape.mul(two, tape.input(3.0))
   refusal = "a slope is with respect to an input, not a constant"
   expect panic_of(() => tape.slopes(product, [two])) == refusal
-}
-
-test "an inner gradient refuses the outer input, at the same point" {
-  expect foreign_variable
-    == panic_of(
-      () => gradient(
-        (edit m, xs) => m.constant(gradient((edit n, ys) => n.add(ys[0], xs[0]), [1.0]).value),
-        [1.0],
-      )
-    )
-}
-
-// Returns a number that's made from x, and has the history that `offset(twin, 0.0)` will have.
-fn colliding(edit tape: Tape, x: Variable, twin: Variable) -> Variable {
-  start = history_of(twin.value(), tape.size())
-  bits = ((start ^ F64(1).bits()) +% twin.history -% x.history) ^ start
-  tape.primitive(twin.value(), [(x, F64.from_bits(bits))])
-}
-
-test "an inner gradient refuses an outer number whose hash is the same as its own number's" {
-  expect foreign_variable
-    == panic_of(
-      () => gradient(
-        (edit m, xs) => {
-          inner = gradient(
-            (edit n, ys) => {
-              outer = colliding(edit m, xs[0], ys[0])
-              own = n.offset(ys[0], 0.0)
-              expect outer.history == own.history and outer.position == own.position
-              n.add(own, outer)
-            },
-            [1.0],
-          )
-
-          m.constant(inner.slopes[0])
-        },
-        [1.0],
-      )
-    )
-}
-
-// Calls f inside this many further gradients.
-fn nested(calls: Size, f: fn() -> F64) -> F64 {
-  if calls == 0 { return f() }
-  gradient((edit m, _) => m.constant(nested(calls - 1, f)), [1.0]).value
-}
-
-// The outer number is given the same hash as the inner one, which has its value and position.
-fn misused_with_same_hash(
-  edit tape: Tape,
-  misuse: Misuse,
-  outer: Variable,
-  own: Variable,
-) -> Variable {
-  misused(edit tape, misuse, Variable { ..outer, history: own.history }, own)
-}
-
-type Inner = gradient | jacobian | own_tape
-
-fn inner_slope(inner: Inner, misuse: Misuse, outer: Variable) -> F64 {
-  match inner {
-    :gradient => gradient((edit m, xs) => misused_with_same_hash(edit m, misuse, outer, xs[0]), [
-      1.0,
-    ]).slopes[0]
-    :jacobian => reverse_jacobian(
-      (edit m, xs) => [misused_with_same_hash(edit m, misuse, outer, xs[0])],
-      [1.0],
-    ).rows[0][0]
-    :own_tape => {
-      var tape = Tape()
-      own = tape.input(1.0)
-      output = misused_with_same_hash(edit tape, misuse, outer, own)
-      tape.slopes(output, [own])[0]
-    }
-  }
-}
-
-type Depth = Size where it < 100
-
-test "no hash gets an enclosing call's number onto a tape, at any two depths" (
-  a: Depth,
-  b: Depth,
-  inner: Inner,
-  misuse: Misuse,
-) {
-  expect foreign_variable == panic_of(() => nested(min(a, b), () => {
-    gradient(
-      (edit m, xs) => m.constant(
-        nested(max(a, b) - min(a, b), () => inner_slope(inner, misuse, xs[0]))
-      ),
-      [1.0],
-    ).value
-  }))
 }

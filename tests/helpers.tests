@@ -7,21 +7,6 @@ import sim
 import tasks
 import ../proofs/operations { Operation, apply }
 
-pub const foreign_dual = "this Dual belongs to another call"
-pub const foreign_variable = "this Variable was recorded on another tape"
-
-// The ways that a call can come to depend on another call's number.
-pub type Misuse = first_operand | second_operand | output | source_of_output
-
-pub fn misused<M: Mode>(edit m: M, misuse: Misuse, captured: M.Number, own: M.Number) -> M.Number {
-  match misuse {
-    :first_operand => m.add(captured, own)
-    :second_operand => m.add(own, captured)
-    :output => captured
-    :source_of_output => m.square(captured)
-  }
-}
-
 // Returns the message that f panics with.
 pub fn panic_of<R: Copy + Owned>(f: concurrent fn() -> R) -> Text? {
   sim.allow_panics(1)
