@@ -4,7 +4,7 @@ import autodiff {
   Mode, Scalar, derivative, evaluate, forward_jacobian, gradient, hessian, hessian_product,
   reverse_jacobian,
 }
-import ./helpers { are_right, expect_hessian, panic_of }
+import ./helpers { Function, are_right, expect_hessian, expect_slopes, panic_of }
 
 const nan = F64.nan()
 
@@ -18,33 +18,36 @@ fn product<M: Mode>(edit m: M, u: M.Number, v: M.Number, second_partials: Pairs?
 }
 
 // p(x, x) + xy + y²
-fn quadratic<M: Mode>(edit m: M, xs: [M.Number], pairs: Pairs?) -> M.Number {
-  m.sum([product(edit m, xs[0], xs[0], pairs), m.mul(xs[0], xs[1]), m.square(xs[1])])
+data Quadratic { pairs: Pairs? }
+
+Quadratic is Function {
+  fn of<M: Mode>(self, edit m: M, xs: [M.Number]) -> M.Number {
+    m.sum([product(edit m, xs[0], xs[0], @pairs), m.mul(xs[0], xs[1]), m.square(xs[1])])
+  }
 }
 
 test "a primitive's unknown second partials spoil just the entries that need them" {
-  at = [4.0, 3.0]
-  found = hessian((edit m, xs) => quadratic(edit m, xs, none), at)
+  (f, at) = (Quadratic { pairs: none }, [4.0, 3.0])
+  found = hessian((edit m, xs) => f.of(edit m, xs), at)
   expect found.value == 37.0 and found.slopes == [11.0, 10.0]
-  expect_hessian((edit m, xs) => quadratic(edit m, xs, none), at, [nan, 1.0, 1.0, 2.0])
-  along_both = hessian_product((edit m, xs) => quadratic(edit m, xs, none), at, [1.0, 1.0])
+  expect_hessian(f, at, [nan, 1.0, 1.0, 2.0])
+  along_both = hessian_product((edit m, xs) => f.of(edit m, xs), at, [1.0, 1.0])
   expect are_right(along_both.product, [nan, 3.0])
 }
 
 test "a primitive gives a pair in either order, and one number can be both of its operands" {
   pairs = [each((0, 1, 1.0), (1, 0, 1.0))]
-  expect_hessian((edit m, xs) => quadratic(edit m, xs, pairs), [4.0, 3.0], [2.0, 1.0, 1.0, 2.0])
+  expect_hessian(Quadratic { pairs }, [4.0, 3.0], [2.0, 1.0, 1.0, 2.0])
 }
 
 test "the other calls ignore a primitive's second partials, even wrong ones" {
   pairs: List<(Int, Int, F64)> = each([(0, 1, 1.0)], [(0, 1, nan), (1, 0, 1.0)], [(-1, 2, 1.0)])
-  at = [4.0, 3.0]
-  expect evaluate((edit m, xs) => quadratic(edit m, xs, pairs), at) == 37.0
-  expect derivative((edit m, x) => quadratic(edit m, [x, m.constant(3.0)], pairs), 4.0).slope
-    == 11.0
-  expect gradient((edit m, xs) => quadratic(edit m, xs, pairs), at).slopes == [11.0, 10.0]
-  expect forward_jacobian((edit m, xs) => [quadratic(edit m, xs, pairs)], at).rows == [[11.0, 10.0]]
-  expect reverse_jacobian((edit m, xs) => [quadratic(edit m, xs, pairs)], at).rows == [[11.0, 10.0]]
+  (f, at) = (Quadratic { pairs }, [4.0, 3.0])
+  expect evaluate((edit m, xs) => f.of(edit m, xs), at) == 37.0
+  expect derivative((edit m, x) => f.of(edit m, [x, m.constant(3.0)]), 4.0).slope == 11.0
+  expect gradient((edit m, xs) => f.of(edit m, xs), at).slopes == [11.0, 10.0]
+  expect forward_jacobian((edit m, xs) => [f.of(edit m, xs)], at).rows == [[11.0, 10.0]]
+  expect reverse_jacobian((edit m, xs) => [f.of(edit m, xs)], at).rows == [[11.0, 10.0]]
 }
 
 // The primitive's result isn't used, and its operands may be constants.
@@ -75,26 +78,35 @@ test "naming a pair twice, or an operand that isn't there, is refused" {
   })
 }
 
+// A primitive whose first operand has no slope, so any term that it's in is NaN.
+data BesideMissingSlope { pairs: Pairs }
+
+BesideMissingSlope is Function {
+  fn of<M: Mode>(self, edit m: M, xs: [M.Number]) -> M.Number {
+    m.curved_primitive(1.0, [(m.scale(xs[0], nan), 1.0), (xs[1], 1.0)], @pairs)
+  }
+}
+
 test "a pair that's left out has no term, but one that's 0 has" {
-  // The first operand has no slope, so any term that it's in is NaN.
   pairs: List<(Int, Int, F64)> = each([], [(0, 1, 0.0)])
   mixed = if pairs.is_empty() { 0.0 } else { nan }
-  expect_hessian(
-    (edit m, xs) => m.curved_primitive(1.0, [(m.scale(xs[0], nan), 1.0), (xs[1], 1.0)], pairs),
-    [1.0, 1.0],
-    [nan, mixed, mixed, 0.0],
-  )
+  expect_hessian(BesideMissingSlope { pairs }, [1.0, 1.0], [nan, mixed, mixed, 0.0])
+}
+
+// A primitive that has a bad number for its inputs' mixed partial, and for all of a constant's.
+data WithBadPartials { bad: F64 }
+
+WithBadPartials is Function {
+  fn of<M: Mode>(self, edit m: M, xs: [M.Number]) -> M.Number {
+    m.curved_primitive(
+      1.0,
+      [(xs[0], 1.0), (xs[1], 1.0), (m.constant(1.0), @bad)],
+      [(0, 0, 5.0), (0, 1, @bad), (2, 0, @bad), (2, 2, @bad)],
+    )
+  }
 }
 
 test "a second partial that isn't finite spoils only its own entry, and a constant's none" {
-  bad = each(nan, F64.infinity())
-  expect_hessian(
-    (edit m, xs) => m.curved_primitive(
-      1.0,
-      [(xs[0], 1.0), (xs[1], 1.0), (m.constant(1.0), bad)],
-      [(0, 0, 5.0), (0, 1, bad), (2, 0, bad), (2, 2, bad)],
-    ),
-    [1.0, 1.0],
-    [5.0, nan, nan, 0.0],
-  )
+  f = WithBadPartials { bad: each(nan, F64.infinity()) }
+  expect_hessian(f, [1.0, 1.0], [5.0, nan, nan, 0.0])
 }

@@ -2,17 +2,20 @@
 
 import autodiff { Mode, Scalar, evaluate, hessian, hessian_product }
 import random
-import ./helpers { expect_hessian, is_right }
+import ./helpers { BuiltIn, Function, expect_hessian, is_right }
 
-// Each is nearly a straight line, by way of huge or tiny numbers.
+// Each is nearly a straight line, by way of huge or tiny numbers. The function is x² plus that.
 type Line = log_logistic | softplus | log_root
 
-fn square_plus<M: Mode>(edit m: M, line: Line, x: M.Number) -> M.Number {
-  m.add(m.square(x), match line {
-    :log_logistic => m.ln(m.div(m.constant(1.0), m.offset(m.exp(m.neg(x)), 1.0)))
-    :softplus => m.log1p(m.exp(x))
-    :log_root => m.ln(m.sqrt(m.exp(x)))
-  })
+Line is Function {
+  fn of<M: Mode>(self, edit m: M, xs: [M.Number]) -> M.Number {
+    x = xs[0]
+    m.add(m.square(x), match self {
+      :log_logistic => m.ln(m.div(m.constant(1.0), m.offset(m.exp(m.neg(x)), 1.0)))
+      :softplus => m.log1p(m.exp(x))
+      :log_root => m.ln(m.sqrt(m.exp(x)))
+    })
+  }
 }
 
 test "a straight line adds no curvature, however far out" {
@@ -25,19 +28,19 @@ test "a straight line adds no curvature, however far out" {
     (:log_root, -500.0),
   )
 
-  expect_hessian((edit m, xs) => square_plus(edit m, line, xs[0]), [at], [2.0])
+  expect_hessian(line, [at], [2.0])
 }
 
 test "a power has a second derivative where its value underflows, but not where it overflows" {
   (x, n, entry) = each((1e-200, 2, 2.0), (1e200, 2, F64.nan()), (-1e-200, 3, -6e-200))
-  expect_hessian((edit m, xs) => m.powi(xs[0], n), [x], [entry])
-  expect_hessian((edit m, xs) => m.pow(xs[0], m.constant(F64(n))), [x], [entry])
+  expect_hessian(BuiltIn.powi(n), [x], [entry])
+  expect_hessian(BuiltIn.constant_power(F64(n)), [x], [entry])
 }
 
 test "a power that's beyond even a wide exponent has the entry 0 or NaN" {
   (x, entry) = each((0.5, 0.0), (2.0, F64.nan()))
   y = each(1e4, 1e10, 1e300, F64.max_value())
-  expect_hessian((edit m, xs) => m.pow(xs[0], m.constant(y)), [x], [entry])
+  expect_hessian(BuiltIn.constant_power(y), [x], [entry])
 }
 
 test "a product fits where the quotient's own entry doesn't" {
@@ -179,10 +182,15 @@ test "no quotient, power, root or logarithm spoils an entry, at operands of any 
   }
 }
 
+// y ln(kx), where k is so small that the logarithm's partial overflows.
+data TinyLogarithm {}
+
+TinyLogarithm is Function {
+  fn of<M: Mode>(self, edit m: M, xs: [M.Number]) -> M.Number {
+    m.mul(m.ln(m.scale(xs[0], F64(1).ldexp(-1070))), xs[1])
+  }
+}
+
 test "a slope that a gradient loses to a logarithm still has NaN on the diagonal" {
-  expect_hessian(
-    (edit m, xs) => m.mul(m.ln(m.scale(xs[0], F64(1).ldexp(-1070))), xs[1]),
-    [1.0, 2.0],
-    [F64.nan(), 1.0, 1.0, 0.0],
-  )
+  expect_hessian(TinyLogarithm {}, [1.0, 2.0], [F64.nan(), 1.0, 1.0, 0.0])
 }

@@ -45,7 +45,7 @@ test "where atan2 jumps, it has the derivatives that both sides share" {
   (y, angle) = each((0.0, pi), (-0.0, -pi))
   found = differentiate(:atan2, y, -2.0)
   expect found.value == angle and found.slopes == [-0.5, 0.0]
-  expect_hessian((edit m, xs) => m.atan2(xs[0], xs[1]), [y, -2.0], [0.0, -0.25, -0.25, 0.0])
+  expect_hessian(Operation.atan2, [y, -2.0], [0.0, -0.25, -0.25, 0.0])
 }
 
 test "sin and cos have no value and no slope beyond 2^53" {

@@ -1,11 +1,23 @@
 import autodiff { Hessian, HessianProduct, Mode, Scalar, hessian, hessian_product }
 import ../bench/rosenbrock { rosenbrock }
-import ./helpers { are_right, expect_hessian, is_right, panic_of }
+import ./helpers { Function, are_right, expect_hessian, is_right, panic_of }
+
+type Example = rosenbrock | steep_square | infinite_line_plus_square
+
+Example is Function {
+  fn of<M: Mode>(self, edit m: M, xs: [M.Number]) -> M.Number {
+    match self {
+      :rosenbrock => rosenbrock(edit m, xs)
+      :steep_square => m.square(m.scale(xs[0], 1e200))
+      :infinite_line_plus_square => m.add(m.scale(xs[0], F64.infinity()), m.square(xs[1]))
+    }
+  }
+}
 
 test "a Hessian has the value, the slopes and every second derivative" {
   found = hessian(rosenbrock, [-1.2, 1.0])
   expect is_right(found.value, 24.2) and are_right(found.slopes, [-215.6, -88.0])
-  expect_hessian(rosenbrock, [-1.2, 1.0], [1330.0, 480.0, 480.0, 200.0])
+  expect_hessian(Example.rosenbrock, [-1.2, 1.0], [1330.0, 480.0, 480.0, 200.0])
 }
 
 test "a product has the value, the slopes and the Hessian times the direction" {
@@ -60,15 +72,12 @@ test "a rate that isn't finite spoils only where its column has a term" {
 }
 
 test "an entry that's too large is NaN, though a product with it may fit" {
-  expect_hessian((edit m, xs) => m.square(m.scale(xs[0], 1e200)), [1e-200], [F64.nan()])
-  found = hessian_product((edit m, xs) => m.square(m.scale(xs[0], 1e200)), [1e-200], [1e-300])
+  f = Example.steep_square
+  expect_hessian(f, [1e-200], [F64.nan()])
+  found = hessian_product((edit m, xs) => f.of(edit m, xs), [1e-200], [1e-300])
   expect are_right(found.product, [2e100])
 }
 
 test "an input whose slope is NaN has NaN on the diagonal, even if the function is linear in it" {
-  expect_hessian(
-    (edit m, xs) => m.add(m.scale(xs[0], F64.infinity()), m.square(xs[1])),
-    [1.0, 3.0],
-    [F64.nan(), 0.0, 0.0, 2.0],
-  )
+  expect_hessian(Example.infinite_line_plus_square, [1.0, 3.0], [F64.nan(), 0.0, 0.0, 2.0])
 }

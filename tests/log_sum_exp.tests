@@ -4,37 +4,36 @@ import autodiff {
 }
 import math
 import random
-import ./helpers { are_right, are_same, expect_hessian, is_close, is_right, is_same }
+import ./helpers {
+  BuiltIn, Function, are_right, are_same, expect_hessian, expect_slopes, in_every_call, is_close,
+  is_right,
+}
 import ../proofs/spy { Named, Spy }
 
 const nan = F64.nan()
 const infinity = F64.infinity()
 
-fn of_inputs<M: Mode>(edit m: M, xs: [M.Number]) -> M.Number { m.log_sum_exp(xs) }
+const of_inputs = BuiltIn.log_sum_exp
 
-// Returns the value and the shares, on which every call has to agree exactly.
-fn in_every_call(at: [F64]) -> Gradient {
-  found = gradient(of_inputs, at)
-  forward = forward_jacobian((edit m, xs) => [m.log_sum_exp(xs)], at)
-  backward = reverse_jacobian((edit m, xs) => [m.log_sum_exp(xs)], at)
-  (curved, along) = (hessian(of_inputs, at), hessian_product(of_inputs, at, at))
-  values = [
-    evaluate(of_inputs, at),
-    forward.values[0],
-    backward.values[0],
-    curved.value,
-    along.value,
-  ]
-  slopes = [forward.rows[0], backward.rows[0], curved.slopes, along.slopes]
-  expect values.all(value => is_same(value, found.value))
-  expect slopes.all(row => are_same(row, found.slopes))
-  found
+type Example = of_none | softplus | of_products | with_repeat | of_logarithm | beside_square
+
+Example is Function {
+  fn of<M: Mode>(self, edit m: M, xs: [M.Number]) -> M.Number {
+    match self {
+      :of_none => m.log_sum_exp([])
+      :softplus => m.log_sum_exp([m.constant(0.0), xs[0]])
+      :of_products => m.sub(m.log_sum_exp([m.square(xs[0]), m.mul(xs[0], xs[1])]), xs[1])
+      :with_repeat => m.log_sum_exp([xs[0], xs[0], xs[1]])
+      :of_logarithm => m.log_sum_exp([m.ln(xs[0]), xs[1], xs[2]])
+      :beside_square => m.add(m.log_sum_exp(xs[..2]), m.square(xs[2]))
+    }
+  }
 }
 
+// It's a single step, so the modes have to agree exactly.
 fn expect_shares(at: [F64], value: F64, shares: [F64]) {
-  found = in_every_call(at)
-  expect if value.is_finite() { is_right(found.value, value) } else { is_same(found.value, value) }
-  expect are_right(found.slopes, shares)
+  found = in_every_call(of_inputs, at).agreed()
+  expect is_right(found.value, value) and are_right(found.slopes, shares)
 }
 
 test "a log-sum-exp's slopes are its terms' shares" {
@@ -53,11 +52,6 @@ test "a log-sum-exp is right where its exponentials would overflow or underflow"
   expect_shares([-greatest, -greatest], -greatest, [0.5, 0.5])
 }
 
-// ln(1 + exp(x))
-fn softplus<M: Mode>(edit m: M, xs: [M.Number]) -> M.Number {
-  m.log_sum_exp([m.constant(0.0), xs[0]])
-}
-
 test "a log-sum-exp has no kink at a tie, and keeps a tiny term beside 0" {
   (x, value, slope) = each(
     (0.0, 0.6931471805599453, 0.5),
@@ -66,33 +60,16 @@ test "a log-sum-exp has no kink at a tie, and keeps a tiny term beside 0" {
     (710.0, 710.0, 1.0),
   )
 
-  forward = derivative((edit m, input) => softplus(edit m, [input]), x)
-  backward = gradient(softplus, [x])
-  expect is_right(forward.value, value) and is_right(forward.slope, slope)
-  expect backward.value == forward.value and backward.slopes == [forward.slope]
-}
-
-// L(x², xy) - y
-fn of_products<M: Mode>(edit m: M, xs: [M.Number]) -> M.Number {
-  m.sub(m.log_sum_exp([m.square(xs[0]), m.mul(xs[0], xs[1])]), xs[1])
+  found = in_every_call(Example.softplus, [x]).agreed()
+  expect is_right(found.value, value) and are_right(found.slopes, [slope])
 }
 
 test "slopes pass through a log-sum-exp" {
-  found = gradient(of_products, [1.0, 2.0])
-  forward = forward_jacobian((edit m, xs) => [of_products(edit m, xs)], [1.0, 2.0])
-  expect is_right(found.value, 0.3132616875182228) and forward.values == [found.value]
-  expect are_right(each(found.slopes, forward.rows[0]), [2.0, -0.2689414213699951])
-}
-
-fn with_repeat<M: Mode>(edit m: M, xs: [M.Number]) -> M.Number {
-  m.log_sum_exp([xs[0], xs[0], xs[1]])
+  expect_slopes(Example.of_products, [1.0, 2.0], 0.3132616875182228, [2.0, -0.2689414213699951])
 }
 
 test "one number can be several of a log-sum-exp's terms" {
-  found = gradient(with_repeat, [0.0, 0.0])
-  forward = forward_jacobian((edit m, xs) => [with_repeat(edit m, xs)], [0.0, 0.0])
-  expect is_right(found.value, 1.0986122886681098) and forward.values == [found.value]
-  expect are_right(each(found.slopes, forward.rows[0]), [2.0 / 3.0, 1.0 / 3.0])
+  expect_slopes(Example.with_repeat, [0.0, 0.0], 1.0986122886681098, [2.0 / 3.0, 1.0 / 3.0])
 }
 
 test "minus infinity masks a term out of a log-sum-exp" {
@@ -116,10 +93,7 @@ test "a log-sum-exp that's infinity or NaN has no derivatives of either order" {
 }
 
 test "the log-sum-exp of no terms is the constant minus infinity" {
-  forward = derivative((edit m, _) => m.log_sum_exp([]), 1.0)
-  expect forward.value == -infinity and forward.slope == 0.0
-  expect gradient((edit m, _) => m.log_sum_exp([]), [1.0])
-    == Gradient { value: -infinity, slopes: [0.0] }
+  expect_slopes(Example.of_none, [1.0], -infinity, [0.0])
 }
 
 test "a log-sum-exp is a single step" {
@@ -136,7 +110,7 @@ test "a log-sum-exp is a single step" {
 }
 
 fn expect_finite_with_whole_shares(at: [F64]) {
-  found = in_every_call(at)
+  found = in_every_call(of_inputs, at).agreed()
   expect found.value.is_finite() and at.all(term => term <= found.value)
   expect found.slopes.all(share => 0.0 <= share <= 1.0)
   expect is_close(math.exact_sum(found.slopes), 1.0)
@@ -166,10 +140,11 @@ test "a log-sum-exp's second partials follow from its shares" {
   at = [1.0, 2.0, 3.0]
   first_row = [0.08192506906499322, -0.022033044520174298, -0.059892024544818935]
   product = [0.14181709360981215, 0.14077035746963013, -0.2825874510794423]
-  expect are_right(hessian(of_inputs, at).rows[0], first_row)
-  expect are_right(hessian_product(of_inputs, at, [1.0, 0.0, -1.0]).product, product)
+  expect are_right(hessian((edit m, xs) => m.log_sum_exp(xs), at).rows[0], first_row)
+  along = hessian_product((edit m, xs) => m.log_sum_exp(xs), at, [1.0, 0.0, -1.0])
+  expect are_right(along.product, product)
   expect_hessian(of_inputs, [5.0], [0.0])
-  expect_hessian((edit m, _) => m.log_sum_exp([]), [5.0], [0.0])
+  expect_hessian(Example.of_none, [5.0], [0.0])
 }
 
 test "a log-sum-exp has second derivatives for terms of any size" {
@@ -183,24 +158,32 @@ test "a log-sum-exp has second derivatives for terms of any size" {
 }
 
 test "a constant term has its share in a log-sum-exp's second derivative" {
-  expect_hessian(softplus, [0.0], [0.25])
-  expect_hessian(softplus, [-40.0], [4.248354255291589e-18])
+  expect_hessian(Example.softplus, [0.0], [0.25])
+  expect_hessian(Example.softplus, [-40.0], [4.248354255291589e-18])
 }
 
 test "a second derivative's rounding is relative to the larger share" {
-  expect_hessian(softplus, [40.0], [0.0])
+  expect_hessian(Example.softplus, [40.0], [0.0])
 }
 
 test "a share is 0 from about 745 below the value" {
   expect_shares([0.0, -746.0], 0.0, [1.0, 0.0])
   expect_hessian(of_inputs, [0.0, -746.0], [0.0; 4])
-  expect in_every_call([0.0, -744.0]).slopes[1] > 0.0
+  expect in_every_call(of_inputs, [0.0, -744.0]).agreed().slopes[1] > 0.0
 }
 
 test "second derivatives pass through a log-sum-exp, even with a repeated term" {
   mixed = 0.7310585786300049
-  expect_hessian(of_products, [1.0, 2.0], [0.5378828427399902, mixed, mixed, 0.19661193324148185])
-  expect_hessian(with_repeat, [0.0, 0.0], [2.0, -2.0, -2.0, 2.0].map(ninths => ninths / 9.0))
+  expect_hessian(
+    Example.of_products,
+    [1.0, 2.0],
+    [0.5378828427399902, mixed, mixed, 0.19661193324148185],
+  )
+  expect_hessian(
+    Example.with_repeat,
+    [0.0, 0.0],
+    [2.0, -2.0, -2.0, 2.0].map(ninths => ninths / 9.0),
+  )
 }
 
 test "a masked term has second derivatives of 0" {
@@ -212,28 +195,14 @@ test "a masked term has second derivatives of 0" {
 }
 
 test "masking a term doesn't hide its missing slope" {
-  found = hessian((edit m, xs) => m.log_sum_exp([m.ln(xs[0]), xs[1], xs[2]]), [0.0, 0.0, 0.0])
-  expect are_same(found.slopes, [nan, 0.5, 0.5])
-  expect are_same(found.rows.flat_map(row => row), [
-    nan,
-    nan,
-    nan,
-    nan,
-    0.25,
-    -0.25,
-    nan,
-    -0.25,
-    0.25,
-  ])
-}
-
-// L(x, y) + z²
-fn beside_square<M: Mode>(edit m: M, xs: [M.Number]) -> M.Number {
-  m.add(m.log_sum_exp(xs[..2]), m.square(xs[2]))
+  (f, at) = (Example.of_logarithm, [0.0, 0.0, 0.0])
+  expect are_same(in_every_call(f, at).agreed().slopes, [nan, 0.5, 0.5])
+  rows = hessian((edit m, xs) => f.of(edit m, xs), at).rows
+  expect are_same(rows.flat_map(row => row), [nan, nan, nan, nan, 0.25, -0.25, nan, -0.25, 0.25])
 }
 
 test "an infinite log-sum-exp spoils only the entries that come through it" {
   (first, entry) = each((infinity, nan), (-infinity, 0.0))
   at = [first, -infinity, 3.0]
-  expect_hessian(beside_square, at, [entry, entry, 0.0, entry, entry, 0.0, 0.0, 0.0, 2.0])
+  expect_hessian(Example.beside_square, at, [entry, entry, 0.0, entry, entry, 0.0, 0.0, 0.0, 2.0])
 }

@@ -1,8 +1,8 @@
 // Slopes that rounding or F64's range takes away, perhaps in just one mode. README.md warns of
 // each.
 
-import autodiff { Mode, derivative, gradient }
-import ./helpers { Function, are_right }
+import autodiff { Mode }
+import ./helpers { Function, are_right, in_every_call }
 
 type Example = cancelled_then_added | steep_softplus | arctangent | twice_inverted
 
@@ -19,8 +19,8 @@ Example is Function {
 }
 
 fn expect_by_mode(f: Example, at: F64, forward: F64, backward: F64) {
-  expect are_right([derivative((edit m, x) => f.of(edit m, [x]), at).slope], [forward])
-  expect are_right(gradient((edit m, xs) => f.of(edit m, xs), [at]).slopes, [backward])
+  found = in_every_call(f, [at])
+  expect are_right(found.forward, [forward]) and are_right(found.backward, [backward])
 }
 
 test "rounding is relative to the largest term, which differs between the modes" {

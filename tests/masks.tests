@@ -2,12 +2,12 @@
 
 import autodiff { Mode, gradient, hessian, hessian_product }
 import random
-import ./helpers { Function, expect_hessian, expect_slopes }
+import ./helpers { BuiltIn, Function, expect_hessian, expect_slopes }
 
 const nan = F64.nan()
 const infinity = F64.infinity()
 
-type Example = unreachable_state | of_inputs | masked_by_logarithm | masked_first | masked_last
+type Example = unreachable_state | masked_by_logarithm | masked_first | masked_last
 
 Example is Function {
   fn of<M: Mode>(self, edit m: M, xs: [M.Number]) -> M.Number {
@@ -16,7 +16,6 @@ Example is Function {
         unreachable = m.log_sum_exp(xs.map(x => m.offset(x, -infinity)))
         m.log_sum_exp([m.add(unreachable, xs[1]), m.mul(xs[0], xs[1])])
       }
-      :of_inputs => m.log_sum_exp(xs)
       :masked_by_logarithm => m.log_sum_exp([m.log_sum_exp([m.ln(xs[0])]), xs[1]])
       :masked_first => m.log_sum_exp([1.0, -infinity].map(x => m.div(m.constant(x), xs[0])))
       :masked_last => {
@@ -30,13 +29,13 @@ Example is Function {
 test "an unreachable state adds nothing to a likelihood's derivatives" {
   f = Example.unreachable_state
   expect_slopes(f, [2.0, 3.0], 6.0, [3.0, 2.0])
-  expect_hessian((edit m, xs) => f.of(edit m, xs), [2.0, 3.0], [0.0, 1.0, 1.0, 0.0])
+  expect_hessian(f, [2.0, 3.0], [0.0, 1.0, 1.0, 0.0])
 }
 
 test "if every term is masked, the shares and the second partials are 0" {
-  (f, at) = (Example.of_inputs, [-infinity, -infinity])
+  (f, at) = (BuiltIn.log_sum_exp, [-infinity, -infinity])
   expect_slopes(f, at, -infinity, [0.0, 0.0])
-  expect_hessian((edit m, xs) => f.of(edit m, xs), at, [0.0; 4])
+  expect_hessian(f, at, [0.0; 4])
 }
 
 test "masking every term doesn't hide a slope that one is missing" {

@@ -1,7 +1,7 @@
 // A built-in step whose value is infinite, though its operands are finite, has no partials.
 
 import autodiff { Mode, Scalar, evaluate }
-import ./helpers { Function, expect_hessian, expect_slopes }
+import ./helpers { BuiltIn, Function, expect_hessian, expect_slopes }
 import ../proofs/operations { Operation, apply }
 
 const nan = F64.nan()
@@ -17,6 +17,7 @@ type Example =
   | greatest_of_root
   | plus_constant_infinity
   | plus_plain_infinity
+  | times_plain_infinity
   | own_square
 
 Example is Function {
@@ -32,6 +33,7 @@ Example is Function {
       :greatest_of_root => m.max(m.sqrt(x), y)
       :plus_constant_infinity => m.add(m.add(x, m.constant(infinity)), m.square(y))
       :plus_plain_infinity => m.add(m.offset(x, infinity), m.square(y))
+      :times_plain_infinity => m.scale(m.add(x, y), infinity)
       :own_square =>
         m.curved_primitive(x.value() * x.value(), [(x, 2.0 * x.value())], [(0, 0, 2.0)])
     }
@@ -42,19 +44,19 @@ test "a quotient whose divisor has overflowed doesn't look flat" {
   f = Example.softmax
   expect_slopes(f, [709.0, 709.0], 0.5, [0.25, -0.25])
   expect_slopes(f, [709.5, 709.5], 0.0, [nan, nan])
-  expect_hessian((edit m, xs) => f.of(edit m, xs), [709.5, 709.5], [nan; 4])
+  expect_hessian(f, [709.5, 709.5], [nan; 4])
 }
 
 test "nor does a logistic function whose exponential has overflowed" {
   f = Example.logistic
   expect_slopes(f, [-710.0, 3.0], 0.0, [nan, 0.0])
-  expect_hessian((edit m, xs) => f.of(edit m, xs), [-710.0, 3.0], [nan, 0.0, 0.0, 0.0])
+  expect_hessian(f, [-710.0, 3.0], [nan, 0.0, 0.0, 0.0])
 }
 
 test "an overflow spoils just the derivatives that come through it" {
   f = Example.root_of_square
   expect_slopes(f, [1e160, 3.0], infinity, [nan, 6.0])
-  expect_hessian((edit m, xs) => f.of(edit m, xs), [1e160, 3.0], [nan, 0.0, 0.0, 2.0])
+  expect_hessian(f, [1e160, 3.0], [nan, 0.0, 0.0, 2.0])
 }
 
 test "an overflow has no slope, even where 0 would have been right" {
@@ -70,42 +72,26 @@ test "an overflow that min passes over is unused work, like a root that max does
 test "adding an infinity isn't an overflow" {
   f = each(Example.plus_constant_infinity, :plus_plain_infinity)
   expect_slopes(f, [1.0, 3.0], infinity, [1.0, 6.0])
-  expect_hessian((edit m, xs) => f.of(edit m, xs), [1.0, 3.0], [0.0, 0.0, 0.0, 2.0])
+  expect_hessian(f, [1.0, 3.0], [0.0, 0.0, 0.0, 2.0])
 }
 
 test "a user's primitive keeps its partials when its value overflows" {
   f = Example.own_square
   expect_slopes(f, [1e160, 3.0], infinity, [2e160, 0.0])
-  expect_hessian((edit m, xs) => f.of(edit m, xs), [1e160, 3.0], [2.0, 0.0, 0.0, 0.0])
-}
-
-// Each kind of built-in step, with any plain number that it takes.
-type Step = operation(Operation) | offset(F64) | scale(F64) | powi(Int) | sum | log_sum_exp
-
-Step is Function {
-  fn of<M: Mode>(self, edit m: M, xs: [M.Number]) -> M.Number {
-    match self {
-      :operation(operation) => apply(edit m, operation, xs[0], xs[1])
-      :offset(amount) => m.offset(xs[0], amount)
-      :scale(factor) => m.scale(xs[0], factor)
-      :powi(exponent) => m.powi(xs[0], exponent)
-      :sum => m.sum(xs)
-      :log_sum_exp => m.log_sum_exp(xs)
-    }
-  }
+  expect_hessian(f, [1e160, 3.0], [2.0, 0.0, 0.0, 0.0])
 }
 
 // How many of three inputs it uses.
-fn Step.operands(self) -> Int {
-  match self {
+fn operands_of(step: BuiltIn) -> Int {
+  match step {
     :sum | :log_sum_exp => 3
     :operation(operation) => operation.operands()
-    :offset(_) | :scale(_) | :powi(_) => 1
+    :offset(_) | :scale(_) | :powi(_) | :constant_power(_) => 1
   }
 }
 
 // The arctangent of a step. It's flat at infinity, so it would hide any finite partial.
-data Flattened { step: Step }
+data Flattened { step: BuiltIn }
 
 Flattened is Function {
   fn of<M: Mode + Copy>(self, edit m: M, xs: [M.Number]) -> M.Number {
@@ -115,18 +101,18 @@ Flattened is Function {
 
 // Checks each step that overflows at this point, and returns how many do.
 fn checked_overflows(at: [F64; 3], exponent: Int) -> Int {
-  others = [Step.offset(at[1]), :scale(at[1]), :powi(exponent), :sum, :log_sum_exp]
-  (Operation.all.map(operation => Step.operation(operation)) + others).count(step => {
+  others = [BuiltIn.offset(at[1]), :scale(at[1]), :powi(exponent), :sum, :log_sum_exp]
+  (Operation.all.map(operation => BuiltIn.operation(operation)) + others).count(step => {
     value = evaluate((edit m, xs) => step.of(edit m, xs), at)
     if value.abs() != infinity { return false }
 
-    slopes = List.filled_by(3, i => if i < step.operands() { nan } else { 0.0 })
+    slopes = List.filled_by(3, i => if i < operands_of(step) { nan } else { 0.0 })
     entries = slopes.flat_map(slope => if slope.is_nan() { slopes } else { [0.0, 0.0, 0.0] })
     f = Flattened { step }
     expect_slopes(step, at, value, slopes)
     expect_slopes(f, at, value.atan(), slopes)
-    expect_hessian((edit m, xs) => step.of(edit m, xs), at, entries)
-    expect_hessian((edit m, xs) => f.of(edit m, xs), at, entries)
+    expect_hessian(step, at, entries)
+    expect_hessian(f, at, entries)
     true
   })
 }
@@ -153,14 +139,10 @@ test "a sum has no partials if it overflows at any term, unless a term is infini
     ([infinity, 1e308, 1e308], 1.0),
   )
 
-  expect_slopes(Step.sum, at, infinity, [slope; 3])
+  expect_slopes(BuiltIn.sum, at, infinity, [slope; 3])
 }
 
 // Its slopes are missing, but it's still linear.
 test "scaling by an infinity isn't an overflow either" {
-  expect_hessian(
-    (edit m, xs) => m.scale(m.add(xs[0], xs[1]), infinity),
-    [1.0, 3.0],
-    [nan, 0.0, 0.0, nan],
-  )
+  expect_hessian(Example.times_plain_infinity, [1.0, 3.0], [nan, 0.0, 0.0, nan])
 }

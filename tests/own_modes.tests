@@ -76,8 +76,8 @@ Wrapped is Function {
 }
 
 fn expect_wrapped_hessians(f: Example, at: [F64], with_curvature: [F64], without: [F64]) {
-  expect_hessian((edit m, xs) => Wrapped.curved(f).of(edit m, xs), at, with_curvature)
-  expect_hessian((edit m, xs) => Wrapped.basic(f).of(edit m, xs), at, without)
+  expect_hessian(Wrapped.curved(f), at, with_curvature)
+  expect_hessian(Wrapped.basic(f), at, without)
 }
 
 test "a mode that wraps another gives second derivatives only if it hands on the curvature" {

@@ -1,19 +1,43 @@
 // The built-in functions' second derivatives, and where they have none.
 
 import autodiff { Mode, hessian }
-import ./helpers { are_right, expect_hessian, is_right }
+import ./helpers { BuiltIn, Function, are_right, expect_hessian, expect_slopes, is_right }
 import ../proofs/operations { Operation, apply }
 
 const nan = F64.nan()
 
-// The negative log-likelihood of 3 failures in 2,000,000 hours.
-fn surprise<M: Mode>(edit m: M, xs: [M.Number]) -> M.Number {
-  m.sub(m.scale(xs[0], 2e6), m.scale(m.ln(xs[0]), 3.0))
+type Example =
+  | surprise
+  | power_of_zero
+  | root_plus_square
+  | logarithm_plus_square
+  | square_after_unused_logarithm
+  | square_of_abs
+  | square_with_x_first(Operation)
+  | square_with_zero_first(Operation)
+
+Example is Function {
+  fn of<M: Mode>(self, edit m: M, xs: [M.Number]) -> M.Number {
+    (x, zero) = (xs[0], m.constant(0.0))
+    match self {
+      :surprise => m.sub(m.scale(x, 2e6), m.scale(m.ln(x), 3.0))
+      :power_of_zero => m.pow(zero, x)
+      :root_plus_square => m.add(m.sqrt(x), m.square(xs[1]))
+      :logarithm_plus_square => m.add(m.ln(x), m.square(xs[1]))
+      :square_after_unused_logarithm => [m.ln(x), m.square(xs[1])][1]
+      :square_of_abs => m.square(m.abs(x))
+      :square_with_x_first(operation) => m.square(apply(edit m, operation, x, zero))
+      :square_with_zero_first(operation) => m.square(apply(edit m, operation, zero, x))
+    }
+  }
 }
 
+// `surprise` is the negative log-likelihood of 3 failures in 2,000,000 hours.
 test "a small failure rate has its standard error" {
-  expect_hessian(surprise, [1.5e-6], [1.3333333333333333e12])
-  expect is_right(1.0 / hessian(surprise, [1.5e-6]).rows[0][0].sqrt(), 8.660254037844386e-7)
+  f = Example.surprise
+  expect_hessian(f, [1.5e-6], [1.3333333333333333e12])
+  found = hessian((edit m, xs) => f.of(edit m, xs), [1.5e-6])
+  expect is_right(1.0 / found.rows[0][0].sqrt(), 8.660254037844386e-7)
 }
 
 test "a power has second derivatives for its base and its exponent" {
@@ -30,7 +54,7 @@ test "a power has second derivatives for its base and its exponent" {
     ([-2.0, 0.5], [nan, nan, nan, nan]),
   )
 
-  expect_hessian((edit m, xs) => m.pow(xs[0], xs[1]), at, entries)
+  expect_hessian(Operation.pow, at, entries)
 }
 
 test "a constant power has one at 0 and at a negative base, wherever it's finite" {
@@ -49,50 +73,34 @@ test "a constant power has one at 0 and at a negative base, wherever it's finite
     (-1.0, -F64(1).ldexp(63), F64(1).ldexp(126)),
   )
 
-  expect_hessian((edit m, xs) => m.pow(xs[0], m.constant(y)), [x], [entry])
-  if y == y.trunc() and y.to_int() is some(n) {
-    expect_hessian((edit m, xs) => m.powi(xs[0], n), [x], [entry])
-  }
+  expect_hessian(BuiltIn.constant_power(y), [x], [entry])
+  if y == y.trunc() and y.to_int() is some(n) { expect_hessian(BuiltIn.powi(n), [x], [entry]) }
 }
 
-test "0 to a positive power is flat" {
-  expect_hessian((edit m, xs) => m.pow(m.constant(0.0), xs[0]), [1.5], [0.0])
-}
-
-fn root_and_square<M: Mode>(edit m: M, xs: [M.Number]) -> M.Number {
-  m.add(m.sqrt(xs[0]), m.square(xs[1]))
-}
+test "0 to a positive power is flat" { expect_hessian(Example.power_of_zero, [1.5], [0.0]) }
 
 test "a missing slope spoils only the entries that use it" {
-  expect are_right(hessian(root_and_square, [0.0, 3.0]).slopes, [nan, 6.0])
-  expect_hessian(root_and_square, [0.0, 3.0], [nan, 0.0, 0.0, 2.0])
+  expect_slopes(Example.root_plus_square, [0.0, 3.0], 9.0, [nan, 6.0])
+  expect_hessian(Example.root_plus_square, [0.0, 3.0], [nan, 0.0, 0.0, 2.0])
 }
 
 test "a sum whose value is NaN has no second derivatives, and unused work spoils none" {
   at = [-1.0, 3.0]
-  expect_hessian((edit m, xs) => m.add(m.ln(xs[0]), m.square(xs[1])), at, [nan, nan, nan, nan])
-  expect_hessian((edit m, xs) => [m.ln(xs[0]), m.square(xs[1])][1], at, [0.0, 0.0, 0.0, 2.0])
+  expect_hessian(Example.logarithm_plus_square, at, [nan, nan, nan, nan])
+  expect_hessian(Example.square_after_unused_logarithm, at, [0.0, 0.0, 0.0, 2.0])
 }
 
 test "abs has none at 0, and hypot has none at the origin" {
-  expect_hessian((edit m, xs) => m.square(m.abs(xs[0])), [-3.0], [2.0])
-  expect_hessian((edit m, xs) => m.square(m.abs(xs[0])), [each(0.0, -0.0)], [nan])
-  expect_hessian((edit m, xs) => m.hypot(xs[0], xs[1]), [3.0, 4.0], [0.128, -0.096, -0.096, 0.072])
-  expect_hessian((edit m, xs) => m.hypot(xs[0], xs[1]), [0.0, 0.0], [nan, nan, nan, nan])
+  expect_hessian(Example.square_of_abs, [-3.0], [2.0])
+  expect_hessian(Example.square_of_abs, [each(0.0, -0.0)], [nan])
+  expect_hessian(Operation.hypot, [3.0, 4.0], [0.128, -0.096, -0.096, 0.072])
+  expect_hessian(Operation.hypot, [0.0, 0.0], [nan, nan, nan, nan])
 }
 
 test "a tie follows the first operand" {
   operation = each(Operation.min, :max)
-  expect_hessian(
-    (edit m, xs) => m.square(apply(edit m, operation, xs[0], m.constant(0.0))),
-    [0.0],
-    [2.0],
-  )
-  expect_hessian(
-    (edit m, xs) => m.square(apply(edit m, operation, m.constant(0.0), xs[0])),
-    [0.0],
-    [0.0],
-  )
+  expect_hessian(Example.square_with_x_first(operation), [0.0], [2.0])
+  expect_hessian(Example.square_with_zero_first(operation), [0.0], [0.0])
 }
 
 // The long numbers were worked out to 60 digits, and then rounded.
@@ -113,5 +121,5 @@ test "second derivatives stay accurate where the textbook's formula doesn't" {
     (:hypot, [1.0, 1e-10], [1e-20, -1e-10, -1e-10, 1.0]),
   )
 
-  expect_hessian((edit m, xs) => apply(edit m, operation, xs[0], xs[1]), at, entries)
+  expect_hessian(operation, at, entries)
 }

@@ -30,7 +30,7 @@ test "a reading at time 0 adds nothing to a fit's Hessian" {
   )
 
   fit = Weibull {}
-  expect_hessian((edit m, xs) => fit.of(edit m, xs), [2.0, b], [by_aa, by_ab, by_ab, by_bb])
+  expect_hessian(fit, [2.0, b], [by_aa, by_ab, by_ab, by_bb])
   steeper = hessian((edit m, xs) => fit.of(edit m, xs), [2.0, 1.5])
   expect is_right(steeper.rows[0][0], -0.015081964568241662)
 }
@@ -73,7 +73,7 @@ Example is Function {
 test "a root before or after a constant 0 spoils nothing" {
   (f, x) = each((Example.root_plus_y(each(Role.all)), 2.0), (:times_root_plus_y, 0.0))
   expect_slopes(f, [x, 3.0], 3.0, [0.0, 1.0])
-  expect_hessian((edit m, xs) => f.of(edit m, xs), [x, 3.0], [0.0; 4])
+  expect_hessian(f, [x, 3.0], [0.0; 4])
 }
 
 test "an input isn't a constant 0, even while a Jacobian holds it still" {
@@ -116,7 +116,7 @@ test "no finite number that a constant 0 cancels can spoil a derivative" (a: F64
         (f, at) = (Cancelled { role, zero, operation }, [a, b, 3.0])
         if is_cancelled {
           expect_slopes(f, at, 3.0, [0.0, 0.0, 1.0])
-          expect_hessian((edit m, xs) => f.of(edit m, xs), at, [0.0; 9])
+          expect_hessian(f, at, [0.0; 9])
         } else {
           expect hessian((edit m, xs) => f.of(edit m, xs), at).slopes[..2].any(x => x.is_nan())
         }
