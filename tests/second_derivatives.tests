@@ -102,24 +102,3 @@ test "a tie follows the first operand" {
   expect_hessian(Example.square_with_x_first(operation), [0.0], [2.0])
   expect_hessian(Example.square_with_zero_first(operation), [0.0], [0.0])
 }
-
-// The long numbers were worked out to 60 digits, and then rounded.
-test "second derivatives stay accurate where the textbook's formula doesn't" {
-  (operation, at, entries) = each(
-    (Operation.tanh, [30.0, 0.0], [-7.005208610157216e-26, 0.0, 0.0, 0.0]),
-    (:expm1, [-50.0, 0.0], [1.9287498479639178e-22, 0.0, 0.0, 0.0]),
-    (:asin, [0.999999999, 0.0], [11180340359006.29, 0.0, 0.0, 0.0]),
-    (:atan, [1e100, 0.0], [-2e-300, 0.0, 0.0, 0.0]),
-    (:atan2, [3e100, 4e100], [-3.84e-202, -1.12e-202, -1.12e-202, 3.84e-202]),
-    (
-      :atan2,
-      [1.000000001, 1.0],
-      [-0.49999999949999996, 5.000000406201854e-10, 5.000000406201854e-10, 0.49999999949999996],
-    ),
-    (:hypot, [3e200, 4e200], [1.28e-201, -9.6e-202, -9.6e-202, 7.2e-202]),
-    (:hypot, [3e-200, 4e-200], [1.28e199, -9.6e198, -9.6e198, 7.2e198]),
-    (:hypot, [1.0, 1e-10], [1e-20, -1e-10, -1e-10, 1.0]),
-  )
-
-  expect_hessian(operation, at, entries)
-}

@@ -1,6 +1,8 @@
-// The built-in functions' slopes, from the least F64 to the greatest.
+// Each built-in function's own derivatives, at operands from the least F64 to the greatest, and
+// wherever else the textbook's formula would lose them.
 
-import ./helpers { differentiate, is_close }
+import autodiff { Mode, derivative }
+import ./helpers { differentiate, expect_hessian, is_close }
 import ../proofs/operations { Operation }
 
 // Multiplying the operands by 4 multiplies the slopes by 2 to this power.
@@ -109,4 +111,71 @@ test "the functions that have no scaling law keep their slopes at extreme operan
   )
 
   expect is_close(differentiate(operation, x).slopes[0], slope)
+}
+
+// The long numbers were worked out to 60 digits, and then rounded.
+test "slopes stay accurate where the textbook's formula doesn't" {
+  expect is_close(differentiate(:div, 1e200, 1e200).slopes[1], -1e-200)
+  expect is_close(differentiate(:div, 1e-200, 1e-200).slopes[1], -1e200)
+  expect is_close(differentiate(:atan2, 3e200, 4e200).slopes[0], 1.6e-201)
+  expect is_close(differentiate(:atan2, 3e-200, 4e-200).slopes[1], -1.2e199)
+  expect is_close(differentiate(:hypot, 3e200, 4e200).slopes[0], 0.6)
+  expect is_close(differentiate(:tanh, 30.0).slopes[0], 3.502604305078608e-26)
+  expect is_close(differentiate(:expm1, -50.0).slopes[0], 1.9287498479639178e-22)
+  expect is_close(differentiate(:asin, 0.999999999).slopes[0], 22360.68009678968)
+  expect is_close(differentiate(:pow, 1e300, 0.1).slopes[0], 1.0000000000000039e-271)
+}
+
+test "a power's slope survives when the power itself underflows, but not when it overflows" {
+  expect is_close(differentiate(:pow, 1e-200, 2.0).slopes[0], 2e-200)
+  expect differentiate(:pow, 1e200, 2.0).slopes[0].is_nan()
+  expect derivative((edit m, x) => m.powi(x, 2), 1e-200).slope == 2e-200
+}
+
+test "a small power of a tiny base has a slope" {
+  expect is_close(
+    differentiate(:pow, 2.3e-308, -0.0037148571793083891).slopes[0],
+    -2.2441223423713744e306,
+  )
+}
+
+test "a huge even power falls where its base is negative" {
+  expect differentiate(:pow, F64.epsilon() - 1.0, 3.2e18).slopes[0] < 0.0
+}
+
+test "hypot has no slopes when the distance overflows, but atan2 keeps its own" {
+  found = differentiate(:hypot, 1.2e308, 1.6e308)
+  expect found.value == F64.infinity() and found.slopes.all(slope => slope.is_nan())
+  expect differentiate(:atan2, 1.2e308, 1.6e308).slopes[0].is_near(4e-309, 1e-322)
+}
+
+test "hypot keeps its slopes when the distance is too small to have all its digits" {
+  found = differentiate(:hypot, 5e-324, 5e-324)
+  expect found.slopes.all(slope => is_close(slope, F64(0.5).sqrt()))
+}
+
+test "atan2 keeps its slope at such a distance too" {
+  found = differentiate(:atan2, F64(-4).ldexp(-1028), F64(1).ldexp(-1028))
+  expect is_close(found.slopes[0].ldexp(-1028), 1.0 / 17.0)
+}
+
+// The long numbers were worked out to 60 digits, and then rounded.
+test "second derivatives stay accurate where the textbook's formula doesn't" {
+  (operation, at, entries) = each(
+    (Operation.tanh, [30.0, 0.0], [-7.005208610157216e-26, 0.0, 0.0, 0.0]),
+    (:expm1, [-50.0, 0.0], [1.9287498479639178e-22, 0.0, 0.0, 0.0]),
+    (:asin, [0.999999999, 0.0], [11180340359006.29, 0.0, 0.0, 0.0]),
+    (:atan, [1e100, 0.0], [-2e-300, 0.0, 0.0, 0.0]),
+    (:atan2, [3e100, 4e100], [-3.84e-202, -1.12e-202, -1.12e-202, 3.84e-202]),
+    (
+      :atan2,
+      [1.000000001, 1.0],
+      [-0.49999999949999996, 5.000000406201854e-10, 5.000000406201854e-10, 0.49999999949999996],
+    ),
+    (:hypot, [3e200, 4e200], [1.28e-201, -9.6e-202, -9.6e-202, 7.2e-202]),
+    (:hypot, [3e-200, 4e-200], [1.28e199, -9.6e198, -9.6e198, 7.2e198]),
+    (:hypot, [1.0, 1e-10], [1e-20, -1e-10, -1e-10, 1.0]),
+  )
+
+  expect_hessian(operation, at, entries)
 }

@@ -3,6 +3,7 @@
 import autodiff { Mode, Scalar, evaluate, hessian, hessian_product }
 import random
 import ./helpers { BuiltIn, Function, expect_hessian, is_right }
+import ./scaling { Scaled, ratio, steepened }
 
 // Each is nearly a straight line, by way of huge or tiny numbers. The function is x² plus that.
 type Line = log_logistic | softplus | log_root
@@ -48,34 +49,17 @@ test "a product fits where the quotient's own entry doesn't" {
   expect is_right(found.product[0], 2e260)
 }
 
-// A number whose exponent is kept in an Int, so nothing can overflow or underflow.
-data Scaled { fraction: F64, exponent: Int }
-
-fn ratio(factors: [F64], divisors: [F64]) -> Scaled {
-  var fraction = 1.0, exponent = 0
-  for factor in factors {
-    fraction *= factor.frexp().0
-    exponent += factor.frexp().1
-  }
-
-  for divisor in divisors {
-    fraction /= divisor.frexp().0
-    exponent -= divisor.frexp().1
-  }
-
-  Scaled { fraction, exponent }
-}
-
 // The factors times a to the power of this many halves.
 fn with_power(factors: [F64], a: F64, halves: Int) -> Scaled {
   powers = List.filled(halves.abs() / 2, a) + List.filled(halves.abs() % 2, a.sqrt())
   if halves >= 0 { ratio(factors + powers, []) } else { ratio(factors, powers) }
 }
 
-// A power's exponent is a count of halves, so that the model can work it out by multiplying.
-type Step = quotient | whole_power(Int) | power(Int) | square | root | ln | log1p
+// The steps whose partials are worked out with a wider exponent. A power's exponent is a count of
+// halves, so that the model can work it out by multiplying.
+type WideStep = quotient | whole_power(Int) | power(Int) | square | root | ln | log1p
 
-fn applied<M: Mode>(edit m: M, step: Step, a: M.Number, b: M.Number) -> M.Number {
+fn applied<M: Mode>(edit m: M, step: WideStep, a: M.Number, b: M.Number) -> M.Number {
   match step {
     :quotient => m.div(a, b)
     :whole_power(n) => m.powi(a, n)
@@ -88,7 +72,7 @@ fn applied<M: Mode>(edit m: M, step: Step, a: M.Number, b: M.Number) -> M.Number
 }
 
 // Each partial, with the operands that it's with respect to. A first partial has only one.
-fn partials_of(step: Step, a: F64, b: F64) -> List<(Size, Size?, Scaled)> {
+fn partials_of(step: WideStep, a: F64, b: F64) -> List<(Size, Size?, Scaled)> {
   match step {
     :quotient => [
       (0, none, ratio([], [b])),
@@ -114,32 +98,32 @@ fn partials_of(step: Step, a: F64, b: F64) -> List<(Size, Size?, Scaled)> {
   }
 }
 
-// Multiplies a number's slopes by 2 to this power, and leaves its value alone.
-fn steepened<M: Mode>(edit m: M, x: M.Number, exponent: Int) -> M.Number {
+// Multiplies a number's slopes by 2 to this power, which needn't fit in an F64.
+fn steepened_by_power<M: Mode>(edit m: M, x: M.Number, exponent: Int) -> M.Number {
   if exponent == 0 { return x }
   shift = exponent.clamp(-900, 900)
-  steepened(edit m, m.curved_primitive(x.value(), [(x, F64(1).ldexp(shift))], []), exponent - shift)
+  steepened_by_power(edit m, steepened(edit m, x, F64(1).ldexp(shift)), exponent - shift)
 }
 
 // Input 0 moves operand i, and input 1 moves operand j. With no j, it multiplies the step's result.
 // So the mixed entry is one of the step's partials, times 2 to the given power.
 fn isolated<M: Mode>(
   edit m: M,
-  step: Step,
+  step: WideStep,
   at: [F64; 2],
   pair: (Size, Size?),
   exponent: Int,
   xs: [M.Number],
 ) -> M.Number {
   var operands = at.map(value => m.constant(value))
-  operands[pair.0] = m.add(operands[pair.0], steepened(edit m, xs[0], exponent / 2))
+  operands[pair.0] = m.add(operands[pair.0], steepened_by_power(edit m, xs[0], exponent / 2))
   if pair.1 is some(j) { operands[j] = m.add(operands[j], xs[1]) }
   var output = applied(edit m, step, operands[0], operands[1])
   if pair.1 is none {
     output = m.curved_primitive(0.0, [(output, 0.0), (xs[1], 0.0)], [(0, 1, 1.0)])
   }
 
-  steepened(edit m, output, exponent - exponent / 2)
+  steepened_by_power(edit m, output, exponent - exponent / 2)
 }
 
 fn any_positive(edit rng: random.Rng) -> F64 {
@@ -155,14 +139,14 @@ test "no quotient, power, root or logarithm spoils an entry, at operands of any 
   (a, b, n) = (any_positive(edit rng), any_positive(edit rng), rng.below(25) - 12)
   signed = if rng.below(2) == 0 { a } else { -a }
   for (step, at) in [
-    (Step.quotient, [signed, b]),
-    (Step.quotient, [signed, -b]),
-    (Step.whole_power(n), [signed, 0.0]),
-    (Step.power(n), [a, F64(n) / 2.0]),
-    (Step.square, [signed, 0.0]),
-    (Step.root, [a, 0.0]),
-    (Step.ln, [a, 0.0]),
-    (Step.log1p, [a, 0.0]),
+    (WideStep.quotient, [signed, b]),
+    (WideStep.quotient, [signed, -b]),
+    (WideStep.whole_power(n), [signed, 0.0]),
+    (WideStep.power(n), [a, F64(n) / 2.0]),
+    (WideStep.square, [signed, 0.0]),
+    (WideStep.root, [a, 0.0]),
+    (WideStep.ln, [a, 0.0]),
+    (WideStep.log1p, [a, 0.0]),
   ] {
     value = evaluate((edit m, xs) => applied(edit m, step, xs[0], xs[1]), at)
     for (i, j, partial) in partials_of(step, at[0], at[1]) {
