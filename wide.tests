@@ -1,3 +1,5 @@
+// Both kinds of wide arithmetic: a sweep's, and then that of second derivatives.
+
 import ./autodiff { Mode, gradient }
 import ./tests/helpers { is_same }
 

@@ -1,3 +1,5 @@
+// Branches, loops, and the functions that have a kink.
+
 import autodiff { Derivative, Gradient, Mode, derivative, gradient }
 import ./helpers { are_same, differentiate, is_close }
 import ../proofs/operations { Operation }

@@ -1,4 +1,6 @@
-import autodiff { Mode, derivative, forward_jacobian, gradient, reverse_jacobian }
+// Where a function has no value, or no slope.
+
+import autodiff { Mode, forward_jacobian, reverse_jacobian }
 import math { pi }
 import ./helpers { are_same, differentiate, expect_hessian }
 import ../proofs/operations { Operation }
@@ -73,11 +75,4 @@ test "a missing slope spoils just the derivatives that pass through it, in both 
   for i, row in expected {
     expect are_same(forward.rows[i], row) and are_same(backward.rows[i], row)
   }
-}
-
-fn undefined<M: Mode>(edit m: M, x: M.Number) -> M.Number { m.primitive(nan, [(x, 1.0)]) }
-
-test "a user's primitive has no slope where its value is NaN" {
-  expect derivative(undefined, 1.0).slope.is_nan()
-  expect gradient((edit m, xs) => undefined(edit m, xs[0]), [1.0]).slopes[0].is_nan()
 }

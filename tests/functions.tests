@@ -1,3 +1,5 @@
+// The built-in functions' formulas, at ordinary operands.
+
 import autodiff { Mode, derivative, forward_jacobian, gradient, hessian }
 import ./helpers { differentiate }
 import ../proofs/operations { Operation, apply, plain_value }

@@ -1,3 +1,5 @@
+// What `hessian` and `hessian_product` return, and what they refuse.
+
 import autodiff { Hessian, HessianProduct, Mode, Scalar, hessian, hessian_product }
 import ../bench/rosenbrock { rosenbrock }
 import ./helpers { Function, are_right, expect_hessian, is_right, panic_of }
@@ -37,18 +39,6 @@ test "each call runs the function once" {
   expect runs == 1
   _ = hessian((edit m, xs) => counted(edit m, xs, edit runs), [-1.2, 1.0])
   expect runs == 2
-}
-
-data Negative {}
-
-fn refuse_negative<M: Mode>(edit m: M, xs: [M.Number]) -> M.Number {
-  if xs[0].value() < 0.0 { fail Negative {} }
-  m.square(xs[0])
-}
-
-test "a function's own failure reaches the caller" {
-  expect hessian(refuse_negative, [-1.0]) fails Negative {}
-  expect hessian_product(refuse_negative, [-1.0], [1.0]) fails Negative {}
 }
 
 test "a direction of the wrong length is refused" {

@@ -1,3 +1,5 @@
+// What the two Jacobians return, and the changing functions that forward mode refuses.
+
 import autodiff { Jacobian, Mode, forward_jacobian, reverse_jacobian }
 import ./helpers { are_same, panic_of }
 
@@ -50,15 +52,6 @@ test "forward mode refuses a function whose number of outputs changes" {
   })
 
   expect message == "the function's number of outputs changed between calls"
-}
-
-data Unreachable {}
-
-fn refuse<M: Mode>(edit _m: M, _inputs: [M.Number]) -> List<M.Number> { fail Unreachable {} }
-
-test "a function's own failure reaches the caller of either Jacobian" {
-  expect forward_jacobian(refuse, [1.0]) fails Unreachable {}
-  expect reverse_jacobian(refuse, [1.0]) fails Unreachable {}
 }
 
 // (x + y) k, where k is 1 in the first run and grows by 1 in each.

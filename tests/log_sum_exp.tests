@@ -1,12 +1,10 @@
-import autodiff {
-  Gradient, Mode, Tape, derivative, evaluate, forward_jacobian, gradient, hessian, hessian_product,
-  reverse_jacobian,
-}
+// Log-sum-exp's value, shares and second partials. Masks are in masks.tests.
+
+import autodiff { Mode, Tape, hessian, hessian_product }
 import math
 import random
 import ./helpers {
-  BuiltIn, Function, are_right, are_same, expect_hessian, expect_slopes, in_every_call, is_close,
-  is_right,
+  BuiltIn, Function, are_right, expect_hessian, expect_slopes, in_every_call, is_close, is_right,
 }
 import ../proofs/spy { Named, Spy }
 
@@ -15,7 +13,7 @@ const infinity = F64.infinity()
 
 const of_inputs = BuiltIn.log_sum_exp
 
-type Example = of_none | softplus | of_products | with_repeat | of_logarithm | beside_square
+type Example = of_none | softplus | of_products | with_repeat | beside_square
 
 Example is Function {
   fn of<M: Mode>(self, edit m: M, xs: [M.Number]) -> M.Number {
@@ -24,7 +22,6 @@ Example is Function {
       :softplus => m.log_sum_exp([m.constant(0.0), xs[0]])
       :of_products => m.sub(m.log_sum_exp([m.square(xs[0]), m.mul(xs[0], xs[1])]), xs[1])
       :with_repeat => m.log_sum_exp([xs[0], xs[0], xs[1]])
-      :of_logarithm => m.log_sum_exp([m.ln(xs[0]), xs[1], xs[2]])
       :beside_square => m.add(m.log_sum_exp(xs[..2]), m.square(xs[2]))
     }
   }
@@ -72,11 +69,6 @@ test "one number can be several of a log-sum-exp's terms" {
   expect_slopes(Example.with_repeat, [0.0, 0.0], 1.0986122886681098, [2.0 / 3.0, 1.0 / 3.0])
 }
 
-test "minus infinity masks a term out of a log-sum-exp" {
-  expect_shares([-infinity, 0.0, 0.0], 0.6931471805599453, [0.0, 0.5, 0.5])
-  expect_shares([-1e308, -infinity], -1e308, [1.0, 0.0])
-}
-
 test "a log-sum-exp that's infinity or NaN has no derivatives of either order" {
   (a, b, value) = each(
     (infinity, 1.0, infinity),
@@ -90,6 +82,11 @@ test "a log-sum-exp that's infinity or NaN has no derivatives of either order" {
   at = each([a, b], [b, a])
   expect_shares(at, value, [nan, nan])
   expect_hessian(of_inputs, at, [nan, nan, nan, nan])
+}
+
+test "such a log-sum-exp spoils only the entries that come through it" {
+  at = [infinity, -infinity, 3.0]
+  expect_hessian(Example.beside_square, at, [nan, nan, 0.0, nan, nan, 0.0, 0.0, 0.0, 2.0])
 }
 
 test "the log-sum-exp of no terms is the constant minus infinity" {
@@ -184,25 +181,4 @@ test "second derivatives pass through a log-sum-exp, even with a repeated term" 
     [0.0, 0.0],
     [2.0, -2.0, -2.0, 2.0].map(ninths => ninths / 9.0),
   )
-}
-
-test "a masked term has second derivatives of 0" {
-  expect_hessian(
-    of_inputs,
-    [-infinity, 0.0, 0.0],
-    [0.0, 0.0, 0.0, 0.0, 0.25, -0.25, 0.0, -0.25, 0.25],
-  )
-}
-
-test "masking a term doesn't hide its missing slope" {
-  (f, at) = (Example.of_logarithm, [0.0, 0.0, 0.0])
-  expect are_same(in_every_call(f, at).agreed().slopes, [nan, 0.5, 0.5])
-  rows = hessian((edit m, xs) => f.of(edit m, xs), at).rows
-  expect are_same(rows.flat_map(row => row), [nan, nan, nan, nan, 0.25, -0.25, nan, -0.25, 0.25])
-}
-
-test "an infinite log-sum-exp spoils only the entries that come through it" {
-  (first, entry) = each((infinity, nan), (-infinity, 0.0))
-  at = [first, -infinity, 3.0]
-  expect_hessian(Example.beside_square, at, [entry, entry, 0.0, entry, entry, 0.0, 0.0, 0.0, 2.0])
 }

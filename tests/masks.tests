@@ -1,13 +1,21 @@
-// Masking every term of a log-sum-exp is like having none.
+// Minus infinity masks a term of a log-sum-exp, which is like leaving that term out.
 
-import autodiff { Mode, gradient, hessian, hessian_product }
+import autodiff { Gradient, Mode, gradient, hessian, hessian_product }
 import random
-import ./helpers { BuiltIn, Function, expect_hessian, expect_slopes }
+import ./helpers {
+  BuiltIn, Function, are_right, are_same, expect_hessian, expect_slopes, in_every_call, is_right,
+}
 
 const nan = F64.nan()
 const infinity = F64.infinity()
 
-type Example = unreachable_state | masked_by_logarithm | masked_first | masked_last
+type Example =
+  | unreachable_state
+  | masked_by_logarithm
+  | all_masked_by_logarithm
+  | beside_square
+  | masked_first
+  | masked_last
 
 Example is Function {
   fn of<M: Mode>(self, edit m: M, xs: [M.Number]) -> M.Number {
@@ -16,7 +24,9 @@ Example is Function {
         unreachable = m.log_sum_exp(xs.map(x => m.offset(x, -infinity)))
         m.log_sum_exp([m.add(unreachable, xs[1]), m.mul(xs[0], xs[1])])
       }
-      :masked_by_logarithm => m.log_sum_exp([m.log_sum_exp([m.ln(xs[0])]), xs[1]])
+      :masked_by_logarithm => m.log_sum_exp([m.ln(xs[0]), xs[1], xs[2]])
+      :beside_square => m.add(m.log_sum_exp(xs[..2]), m.square(xs[2]))
+      :all_masked_by_logarithm => m.log_sum_exp([m.log_sum_exp([m.ln(xs[0])]), xs[1]])
       :masked_first => m.log_sum_exp([1.0, -infinity].map(x => m.div(m.constant(x), xs[0])))
       :masked_last => {
         scores = [1.0, 2.0].map(x => m.div(m.constant(x), xs[0]))
@@ -24,6 +34,25 @@ Example is Function {
       }
     }
   }
+}
+
+test "a masked term has a share of 0" {
+  found = in_every_call(BuiltIn.log_sum_exp, [-infinity, 0.0, 0.0]).agreed()
+  expect is_right(found.value, 0.6931471805599453) and are_right(found.slopes, [0.0, 0.5, 0.5])
+  beside_least = in_every_call(BuiltIn.log_sum_exp, [-1e308, -infinity]).agreed()
+  expect beside_least == Gradient { value: -1e308, slopes: [1.0, 0.0] }
+}
+
+test "a masked term has second derivatives of 0" {
+  entries = [0.0, 0.0, 0.0, 0.0, 0.25, -0.25, 0.0, -0.25, 0.25]
+  expect_hessian(BuiltIn.log_sum_exp, [-infinity, 0.0, 0.0], entries)
+}
+
+test "masking a term doesn't hide its missing slope" {
+  (f, at) = (Example.masked_by_logarithm, [0.0, 0.0, 0.0])
+  expect are_same(in_every_call(f, at).agreed().slopes, [nan, 0.5, 0.5])
+  rows = hessian((edit m, xs) => f.of(edit m, xs), at).rows
+  expect are_same(rows.flat_map(row => row), [nan, nan, nan, nan, 0.25, -0.25, nan, -0.25, 0.25])
 }
 
 test "an unreachable state adds nothing to a likelihood's derivatives" {
@@ -38,8 +67,12 @@ test "if every term is masked, the shares and the second partials are 0" {
   expect_hessian(f, at, [0.0; 4])
 }
 
+test "masking every term spoils no other entry" {
+  expect_hessian(Example.beside_square, [-infinity, -infinity, 3.0], List.filled(8, 0.0) + [2.0])
+}
+
 test "masking every term doesn't hide a slope that one is missing" {
-  expect_slopes(Example.masked_by_logarithm, [0.0, 3.0], 3.0, [nan, 1.0])
+  expect_slopes(Example.all_masked_by_logarithm, [0.0, 3.0], 3.0, [nan, 1.0])
 }
 
 test "a temperature has a slope only if the mask comes after the division" {

@@ -2,7 +2,7 @@
 
 import autodiff { Mode, Scalar, evaluate }
 import ./helpers { BuiltIn, Function, expect_hessian, expect_slopes }
-import ../proofs/operations { Operation, apply }
+import ../proofs/operations { Operation }
 
 const nan = F64.nan()
 const infinity = F64.infinity()

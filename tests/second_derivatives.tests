@@ -1,7 +1,7 @@
 // The built-in functions' second derivatives, and where they have none.
 
 import autodiff { Mode, hessian }
-import ./helpers { BuiltIn, Function, are_right, expect_hessian, expect_slopes, is_right }
+import ./helpers { BuiltIn, Function, expect_hessian, expect_slopes, is_right }
 import ../proofs/operations { Operation, apply }
 
 const nan = F64.nan()
