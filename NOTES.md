@@ -31,6 +31,7 @@ There are none.
     rounding.
 
 ## Other rules
+These are the ones that SPEC.md, README.md and its page REFERENCE.md don't give.
 - `sum` overflows as a whole. So the sum of (1e308, 1e308, 1) has NaN for all three slopes, where two calls of
   `add` give the last term the slope 1. A sum with an infinite term isn't an overflow, wherever that term comes.
 - Zero times an infinite slope is NaN, unless a constant 0 cancels the number. So `sqrt(x * x)` has no slope
@@ -46,8 +47,6 @@ There are none.
 - `atan2` has no slope at the origin. On the negative x axis, where it jumps, it has the slope that both
   sides share.
 - `sin` and `cos` are NaN beyond 2^53, as F64's are.
-- `Tape.size()` counts each primitive that's recorded, and a Mode of your own gets a call for each. README.md says
-  how many primitives each built-in function is.
 - A second partial of 0 is still a term, so it's NaN next to a missing slope. A power always has such a term,
   even to the power 0 or 1, and so has a log-sum-exp's share of 0. `abs` away from 0 has none, and nor has a
   quotient for its dividend alone.

@@ -1,9 +1,11 @@
 # autodiff
-A Stet package for the derivatives, gradients, Jacobians and Hessians of your own numerical functions.
-They're exact up to rounding, within F64's range, with no step size to choose.
+This Stet package works out the derivatives of your own numerical functions. A curve fitter can use it for the
+gradient of its error, and a robot arm's controller for how its joints move its hand. It also gives Jacobians
+and Hessians. The answers are exact up to rounding, within F64's range, and there's no step size to choose.
 
-Add it with `stet add PATH/TO/THIS/FOLDER local/autodiff`. Then write a function once, for any `Mode`,
-and do its arithmetic through that mode:
+## Getting a gradient
+Add the package to your project with `stet add PATH/TO/THIS/FOLDER local/autodiff`. Then put this in
+src/main.stet, and run it with `stet run src/main.stet`.
 
 ```stet
 import local/autodiff { Mode, Scalar }
@@ -14,9 +16,35 @@ fn height<M: Mode>(edit m: M, inputs: [M.Number]) -> M.Number {
   m.add(m.mul(m.square(x), y), m.sin(x))
 }
 
+fn main() {
+  found = autodiff.gradient(height, [0.0, 3.0])
+  Console.print("The value is {found.value}, and the slopes are {found.slopes}.")
+}
+```
+
+It prints `The value is 0, and the slopes are [1, 0].`
+
+You write your function once, for any `Mode`, and do its arithmetic through that mode. The package can then run it
+on plain numbers, on *dual numbers* that carry a slope forward, or on a *tape* that records each step and is then
+swept in reverse. A mode has these functions:
+- Its arithmetic is `constant`, `add`, `sub`, `mul`, `div`, `neg`, `square` and `sum`. `offset` and `scale` add and
+  multiply by a plain F64.
+- Its powers and logarithms are `sqrt`, `pow`, `powi`, `exp`, `expm1`, `ln`, `log1p` and `log_sum_exp`.
+- Its trigonometry is `sin`, `cos`, `tan`, `asin`, `acos`, `atan`, `atan2`, `sinh`, `cosh` and `tanh`.
+- It also has `abs`, `hypot`, `min` and `max`, and you can add a
+  [primitive of your own](REFERENCE.md#a-primitive-of-your-own).
+
+You can branch and loop on `x.value()`, and only the path that's taken is differentiated. If your function fails,
+its failure reaches you. To give it data, wrap it in a closure, as the last line here does.
+
+```stet
+fn miss<M: Mode>(edit m: M, xs: [M.Number], target: F64) -> M.Number {
+  m.square(m.offset(height(edit m, xs), -target))
+}
+
 expect autodiff.evaluate(height, [0.0, 3.0]) == 0.0
-expect autodiff.gradient(height, [0.0, 3.0]).slopes == [1.0, 0.0]
 expect autodiff.derivative((edit m, x) => m.powi(x, 3), 2.0).slope == 12.0
+expect autodiff.gradient((edit m, xs) => miss(edit m, xs, 5.0), [0.0, 3.0]).slopes == [-10.0, 0.0]
 ```
 
 | Call | Your function | Returns | Cost |
@@ -29,320 +57,131 @@ expect autodiff.derivative((edit m, x) => m.powi(x, 3), 2.0).slope == 12.0
 | `hessian(f, at)` | list to number | `value`, `slopes`, `rows[input][input]` | One call, and two sweeps for each input |
 | `hessian_product(f, at, direction)` | list to number | `value`, `slopes`, `product` | One call, and four sweeps |
 
-`forward_jacobian` panics if your function's values change between its runs, as they do with a fresh random
-batch, or a solver that starts from its last answer. Use `reverse_jacobian` for those, which runs it once.
+There are two longer programs to start from, in demo/curve_fit and demo/robot_arm. You can build one with
+`stet build demo/robot_arm/main.stet -o tmp/arm`. [REFERENCE.md](REFERENCE.md) has more examples, and the rules for
+kinks, domains, rounding and range.
 
-If your function fails, its failure reaches you. To give it data, wrap it in a closure, as in
-`gradient((edit m, xs) => error(edit m, xs, readings), at)`. There are two programs to start from, in
-demo/curve_fit and demo/robot_arm. Build one with `stet build demo/robot_arm/main.stet -o tmp/arm`.
-
-## Built-in functions
-- `constant`, `add`, `sub`, `mul`, `div`, `neg`, `square`, `sum`, and with a plain F64, `offset` and `scale`
-- `sqrt`, `pow`, `powi`, `exp`, `expm1`, `ln`, `log1p`, `log_sum_exp`
-- `sin`, `cos`, `tan`, `asin`, `acos`, `atan`, `atan2`, `sinh`, `cosh`, `tanh`
-- `abs`, `hypot`, `min`, `max`
-
-Branch and loop on `x.value()`, and only the path that's taken is differentiated.
-
-## Log-sum-exp
-`log_sum_exp(terms)` is ln(exp(x1) + … + exp(xn)), as a single step. Finite terms of any size give a finite
-value. For ln(1 + exp(x)), write `m.log_sum_exp([m.constant(0.0), x])`.
-
-```stet
-// Cross-entropy: minus the logarithm of the probability that the scores give the right class.
-fn loss<M: Mode>(edit m: M, scores: [M.Number], label: Size) -> M.Number {
-  m.sub(m.log_sum_exp(scores), scores[label])
-}
-
-test "a classifier's loss" {
-  // The first two classes are equally likely, and the third is masked out.
-  scores = [1000.0, 1000.0, -F64.infinity()]
-  found = autodiff.hessian((edit m, xs) => loss(edit m, xs, 0), scores)
-  expect found.value.is_near(F64(2).ln(), 1e-12)
-  expect found.slopes == [-0.5, 0.5, 0.0]
-  expect found.rows == [[0.25, -0.25, 0.0], [-0.25, 0.25, 0.0], [0.0, 0.0, 0.0]]
-}
-```
-
-- A term's partial is its *share*: its exponential over the sum of them all. The shares add up to 1, up to
-  rounding. A tie is no kink, and one number can be several of the terms.
-- A second partial is minus the product of two terms' shares, plus the share itself if they're the same term.
-  Rounding is relative to the larger part, so ln(1 + exp(x)) has the second derivative 0 at 40, and not 4e-18.
-- The value is the largest term plus a logarithm, and its rounding is relative to the larger of those. A share
-  is an F64, so it loses digits if its term is more than 708 below the value, and is 0 from about 745.
-- Minus infinity masks a term, which then has a share of 0, and second partials of 0. If all terms are masked,
-  as for an unreachable state of a hidden Markov model, the value is minus infinity and every share is 0.
-- A mask doesn't hide a slope that the term is missing, so mask with a constant or an input, and not with the
-  logarithm of an input that's 0. **Mask last:** dividing a masked score by a temperature gives NaN for the
-  temperature's slope, so divide first, and then add minus infinity.
-- The value is NaN if any term is, and otherwise infinity if any term is. In both cases, derivatives of both
-  orders through it are NaN.
-- An empty list gives the constant minus infinity.
-
-## A primitive of your own
-Give its value, and pair each operand with its partial derivative. It then works in every mode.
-
-```stet
-fn cube_root<M: Mode>(edit m: M, x: M.Number) -> M.Number {
-  root = x.value().cbrt()
-  m.primitive(root, [(x, 1.0 / (3.0 * root * root))])
-}
-
-expect autodiff.derivative(cube_root, 8.0).slope == 1.0 / 12.0
-```
-
-Such a primitive's second partials are unknown, so a second derivative that needs one is NaN. To give them,
-use `curved_primitive`, and list each as the positions of two operands and the partial for that pair.
-
-```stet
-// u v²
-fn drag<M: Mode>(edit m: M, inputs: [M.Number]) -> M.Number {
-  (u, v) = (inputs[0].value(), inputs[1].value())
-  partials = [(inputs[0], v * v), (inputs[1], 2.0 * u * v)]
-  m.curved_primitive(u * v * v, partials, [(0, 1, 2.0 * v), (1, 1, 2.0 * u)])
-}
-
-expect autodiff.hessian(drag, [3.0, 5.0]).rows == [[0.0, 10.0], [10.0, 6.0]]
-expect autodiff.gradient(drag, [3.0, 5.0]).slopes == [25.0, 30.0]
-```
-
-- Give a pair at most once, in either order. One that's left out has no term, so `[]` says that a primitive
-  is linear. One number can be several of the operands.
-- `hessian` and `hessian_product` panic on a pair that's there twice, or a position that has no operand. The
-  other calls ignore the list.
-- A primitive of your own keeps the partials that you give it, even if its value overflows. A later step can
-  turn those into a plausible 0, so give NaN for them there.
-- A Mode of your own only needs `constant` and `primitive`. If it wraps another, also define
-  `primitive_with_curvature` to hand that call on, or else every step's second partials are unknown.
-  If its numbers are a type of your own, define `is_known_constant` beside their `value`, or else only a
-  plain 0 cancels a number.
-
-## Second derivatives
-`hessian` gives the whole matrix, which is exactly symmetric. `hessian_product` gives the matrix times a
-direction, for a constant multiple of one evaluation, however many inputs there are. Both run your function
-once, and return a gradient's value and slopes, to the last bit.
-
-This fits a line to readings whose noise is 0.5. The error is the negative log-likelihood, so the inverse of
-its Hessian is the fit's covariance. A Newton step subtracts that inverse times the slopes, and a standard
-error is the square root of an entry on the inverse's diagonal.
-
-```stet
-const readings: [(F64, F64)] = [(0.0, 1.0), (1.0, 3.5), (2.0, 4.5), (3.0, 7.0)]
-
-fn error<M: Mode>(edit m: M, line: [M.Number]) -> M.Number {
-  m.sum(readings.map(((t, y)) => {
-    miss = m.offset(m.add(line[0], m.scale(line[1], t)), -y)
-    m.scale(m.square(miss), 0.5 / (0.5 * 0.5))
-  }))
-}
-
-// With more parameters, solve by Cholesky's method instead.
-fn inverse(h: [List<F64>]) -> [[F64; 2]; 2] {
-  d = h[0][0] * h[1][1] - h[0][1] * h[1][0]
-  [[h[1][1] / d, -h[0][1] / d], [-h[1][0] / d, h[0][0] / d]]
-}
-
-test "a Newton step, and a standard error" {
-  guess = [0.0, 1.0]
-  found = autodiff.hessian(error, guess)
-  expect found.rows == [[16.0, 24.0], [24.0, 56.0]]
-
-  // This error is quadratic, so one step reaches its minimum. Repeat the step for any other.
-  steps = inverse(found.rows).map(row => row[0] * found.slopes[0] + row[1] * found.slopes[1])
-  fit = [guess[0] - steps[0], guess[1] - steps[1]]
-  expect fit[0].is_near(1.15, 1e-12) and fit[1].is_near(1.9, 1e-12)
-
-  // The line rises by 1.9, give or take 0.22.
-  covariance = inverse(autodiff.hessian(error, fit).rows)
-  expect covariance[1][1].sqrt().is_near(0.2236, 1e-4)
-}
-
-expect autodiff.hessian_product(error, [0.0, 1.0], [1.0, -1.0]).product == [-8.0, -32.0]
-```
-
-A direction needs a rate for each input, or the call panics. An input whose rate is 0 is held still, so a NaN
-in its column can't spoil the product.
-
-## Using a tape or dual numbers yourself
-```stet
-test "a tape can be asked about any number on it" {
-  var tape = autodiff.Tape()
-  (x, y) = (tape.input(0.0), tape.input(3.0))
-  output = height(edit tape, [x, y])
-  expect tape.slopes(output, [x, y]) == [1.0, 0.0]
-}
-
-test "dual numbers give the slope in any direction" {
-  var forward = autodiff.Forward {}
-  output = height(edit forward, [autodiff.Dual(0.0, rate: 2.0), autodiff.Dual(3.0, rate: -1.0)])
-  expect output.slope() == 2.0
-}
-```
-
-A built-in function's result has a slope of its own, even if it's a minimum or a maximum. But a tape refuses a
-slope with respect to a constant, and a result is one if all its operands are, if `min` or `max` chooses a
-constant, or if a constant 0 cancels a number. So it refuses `max(x, 0)` where x is negative.
-
-## Where a number can be used
-Use a number only with its own tape, or in the run of your function that made it. To use its value
-anywhere else, write `m.constant(x.value())`. Most mistakes cause a panic, and the last section says which.
-- Start each run with an empty cache, if you keep one. `forward_jacobian` makes a run for each input.
-- You can make one call inside another, up to 100 deep, but the inner call can't compute with the outer
-  one's numbers. It returns plain F64s, so for second derivatives use `hessian`, and not nested calls.
-
-## Kinks and domains
-- `abs` has slope 0 at 0, and so has `hypot` at the origin. A tie in `min` or `max` goes to the first operand.
-- Outside a function's domain, its value is what F64 gives, such as NaN, and nothing fails.
-- A derivative is finite or NaN. It's NaN if it passes through a step whose value is NaN, such as
-  `ln(-1)`, or whose slope isn't finite, such as `sqrt(0)`. Work that the output doesn't use has no effect.
-- A constant 0 times a number, divided by it or raised to its power is a constant, if the number is finite and
-  the result is 0. So is a finite number that's scaled by a plain 0. The number is unused work there, so a
-  reading at t = 0 adds nothing to the derivatives of `exp(-(t / a)^b)`. An input isn't a constant 0, and nor is
-  a number that depends on one, so `sqrt(xy)` at (0, 2) has NaN for both slopes.
-- A built-in step *overflows* if its value is infinite though all its operands are finite, as for `square(1e160)`
-  or `ln(0)`. It then has no partials of either order, even where 0 would have been right, so `exp(-x²)` at 1e160
-  has the slope NaN. A plain number counts as an operand, so adding an infinity, as a mask does, isn't an overflow.
-- A second derivative is finite or NaN too. It's NaN if the chain rule for it uses a partial, first or second,
-  that's unknown or isn't finite, and other entries are unharmed. So `sqrt(x) + y²` at (0, 3) has
-  `[[NaN, 0], [0, 2]]`, since a sum has no second partials. A product has only its mixed one.
-- A step whose value is NaN, even a sum, is missing all of its partials. So `ln(x) + y²` at (-1, 3) has NaN in
-  every entry. An input whose slope is NaN has NaN on the diagonal, and in a product that moves it.
-- `abs` is missing its second partial at 0, and `hypot` its own at the origin. A power has them wherever
-  they're finite, including at a base of 0, and at a negative base if the exponent is a whole constant.
-
-## Rounding and range
-Slopes are worked out in F64s, and the modes add and multiply in opposite orders. Call a number *in range*
-if its size is from 1e-290 to 1e290.
-- Rounding is relative to the largest term. `(x - x) * 1e20 + x` has the slope 1 in forward mode, and 0 in
-  reverse.
-- `div`, `powi` and `pow` don't lose a slope just because their own partial won't fit in an F64. If a step's
-  operands and value are in range, and so are the slopes that a mode carries into it and out of it, the slope
-  is right up to rounding. So `ln(1 / (1 + exp(-x)))` has the slope 1 at -600.
-- Where a partial that's out of range takes a slope out of range, reverse mode holds that slope with a wider
-  exponent until it comes back. Forward mode doesn't.
-- Beyond that, F64's range is the limit, even while the values are fine, and perhaps in just one mode. An
-  overflow gives NaN. **An underflow silently loses digits, or the whole slope.** In forward mode,
-  `log1p(exp(100x))` at 7.06 gets NaN for 100, and `1 / (1 / x)` at 1e200 gets 0 for 1. In both modes, another
-  function's partial can underflow, as `atan`'s does at 1e200. Rewrite such a function, or make it a
-  primitive, whose partials are plain F64s.
-- Second derivatives are worked out with a wider exponent throughout, and so are both orders of partials of
-  `div`, `square`, `powi`, `pow`, `sqrt`, `ln` and `log1p`. So `x² + log1p(exp(x))` has 2 at 400. F64's range
-  still limits each step's value, the other functions' partials and the answer, which is NaN if it's too large.
-  It also limits the slopes, which are a gradient's, and a NaN there is on the diagonal too. Rounding is
-  relative to the largest term here as well.
-
-## Speed
-Plain evaluation runs as fast as the same F64 code by hand. A gradient takes about 50 to 70 bytes for each
-arithmetic operation, and 5 to 10 ns while its tape is small. A tape of hundreds of megabytes takes two or
-three times as long for each, mostly to get fresh memory from the system. These are a gradient's costs in
-bench/, in evaluations, over several runs on one machine.
-
-| Inputs | All cheap arithmetic | A function of `exp` and `sin` |
-|-|-|-|
-| 100 | 70 to 80 | 9 to 11 |
-| 10,000 | 70 to 80 | 11 to 13 |
-| 1,000,000 | 115 to 155 | 16 to 18 |
-
-A Hessian's product takes about four to six times a gradient's time, and twice its memory. A Hessian takes
-less than a product's time for each input, and a product's memory besides the matrix.
-
-`log_sum_exp` takes time and memory in proportion to its terms, even in a product. It makes a list of their
-shares in every mode, so its plain evaluation takes up to twice as long as a simple loop by hand.
-
-## What's checked
-**Proved,** of the calls that return
-- *Values.* All seven calls return exactly the values that F64's own arithmetic gives, for any sequence of
-  built-in functions, constants and branches, except that `min` and `max` count 0 and -0 as a tie. A primitive
-  of your own has the value that you give it, in every mode (proofs/proved.stet).
-- *Log-sum-exp's value.* It's the formula in proofs/log_sum_exp_formula.stet. It's NaN if any term is, and otherwise
-  infinity if any is, and minus infinity if all are or there are none (proofs/proved.stet).
-- *The chain rule.* For any sequence of constants and primitives, each slope is the chain rule's sum, worked
-  out in F64s, to the last bit (proofs/proved.stet, proofs/chain_rule.stet). That also holds for each step of your own Dual,
-  and each sweep of your own Tape. But if a partial is finite, not 0 and out of range, reverse mode uses
-  wider arithmetic, which is only tested (wide.stet).
-- *The modes agree before rounding.* Forward and reverse mode's sums are equal in exact arithmetic (proofs/laws.stet).
-- *Unused work.* A step that's on no path from an input to an output can't change that slope, even by a bit.
-  With no path at all, the slope is exactly 0 (proofs/laws.stet).
-- *Missing slopes.* A slope is finite or NaN. In both modes, it's NaN if it comes through a step whose value
-  is NaN, or whose partial isn't finite (proofs/laws.stet). That covers a built-in step that overflows, whose partials
-  are NaN (proofs/partials.stet), except that a log-sum-exp is only tested never to overflow.
-- *Built-in functions.* For all operands, each is one primitive whose first partials are the formulas in
-  proofs/partials.stet, with these exceptions:
-  - `sum` is one for each term, and a log-sum-exp of no terms is a constant.
-  - A step that overflows has NaN for each partial. For `sum`, that's one more primitive, of all the terms.
-  - A step in which a constant 0 cancels a finite number is a constant. In both modes, a primitive is a constant
-    just if all its operands are. That no input is one is only tested.
-  - `min` and `max` have just the operand that they choose, with a partial of 1, unless either is NaN.
-  - A quotient or a power is two if the partial for its divisor or base is beyond 2^1000 or 2^-1000, and that
-    operand, the value and any exponent are normal floats.
-- *A gradient's cost.* It runs your function once, and sweeps the tape once, with one step for each recorded
-  partial. A reverse Jacobian sweeps once for each output. A primitive records at most one number, and one
-  partial for each operand.
-- *Numbers from another run.* A number carries a *mark* that says which run made it. A primitive never loses
-  an operand's mark, and a tape, even a Hessian's, only records or sweeps numbers that have its own.
-  `Dual.slope()` never reads a number that has a call's mark (forward.stet, reverse.stet, curved_tape.stet).
-  That each run gets a mark of its own, puts it on its inputs and checks its result for it is only tested.
-- *Hessians.* A Hessian is square, and symmetric to the last bit. No entry of it or of a product is
-  infinite, and an input whose slope is NaN has NaN on the diagonal (hessian.stet). That the entries are right
-  is only tested.
-- *A Hessian's cost.* `hessian` and `hessian_product` run your function once. Besides what it would in a
-  gradient, a step records at most three partials for each operand, and two for each pair that it lists. A
-  product then follows one direction, and a Hessian one for each input. A direction adds up at most two terms
-  for each of those partials.
+## What is proved, and what is only tested
+The compiler proves these things of every call that returns. The last section says where the proofs stop.
+- Differentiating a function never changes its value, which is exactly what F64's own arithmetic gives.
+- Each slope from `derivative`, `gradient` or a Jacobian is the chain rule's sum of the steps' partial derivatives.
+  The two modes' sums are equal before rounding.
+- In those calls, work that an output doesn't use can't change its slopes. A slope that comes through a step with no
+  finite slope is NaN, and never a plausible number.
+- A gradient runs your function once, and sweeps its tape once, however many inputs there are.
+- A Hessian is exactly symmetric, and has no infinite entry.
 - No index or integer in the package goes out of range.
 
-**Where the proofs stop**
-- The rules on slopes, from the chain rule to missing slopes, are proved of `derivative`, `gradient` and the
-  Jacobians. For `hessian` and `hessian_product`, each step is proved to record what it would in a gradient,
-  but the slopes that they return are only tested.
-- Nothing bounds the rounding or an underflow, or says that a slope isn't NaN. So the modes' answers can
-  differ, as "Rounding and range" shows.
-- The formulas in proofs/partials.stet and proofs/log_sum_exp_formula.stet are the code's own. The proofs show that the code
-  follows them for every operand, and not that they're the right formulas.
-- The claims are about sequences of steps, since they can't speak of every closure, and those in proofs/partials.stet
-  are about one mode, which just lists its calls. They carry over to your function and to the other modes
-  because generic code can do nothing else with a mode, so long as it doesn't branch on `is_known_constant`.
+These things are only tested.
+- Each built-in function's formula is the right derivative, and follows the rules for kinks and domains.
+- Second derivatives are the chain rule's, and are NaN just where it has no answer. A product agrees with the
+  Hessian, and the slopes beside them are a gradient's.
+- A valid call returns, its rounding stays small, and a slope is NaN only where it should be.
+- A quotient or a power never spoils a slope that's in range. Finite terms give a finite log-sum-exp, whose shares
+  add up to 1.
+- A gradient's time is a constant multiple of an evaluation's, and so is a product's.
+- The mistakes that [REFERENCE.md lists](REFERENCE.md#what-is-refused) cause a panic.
+
+## What to watch for
+- **Draw a random batch before the call.** `forward_jacobian` runs your function once for each input, and panics if
+  its values change, as they do with a fresh batch, or a solver that starts from its last answer. It misses a
+  change that leaves the values the same, as when all the weights start at 0, and then mixes different runs' slopes.
+- **`reverse_jacobian` is for few outputs.** It runs your function once, but sweeps the whole tape for each output.
+  For 3 inputs and 20,000 outputs it takes 5 seconds, where `forward_jacobian` takes 0.004.
+- **Don't keep a number from one call for the next.** That's usually refused, but one from the same point may be
+  taken for the new call's own, and give a wrong slope. Two tapes' equal inputs can be mixed up in the same way.
+- **Rounding or an underflow can silently lose a whole slope.** `(x - x) * 1e20 + x` gets 0 for 1 in reverse mode,
+  and `1 / (1 / x)` at 1e200 does in forward mode. `exp(log_sum_exp([x, y]))` at (700, -50) gets 0 for y's 1.9e-22.
+- **Rounding can leave a convex function's Hessian with a negative eigenvalue.** That of `log_sum_exp([x, y])` at
+  (40, 0) is `[[0, -4e-18], [-4e-18, 4e-18]]`.
+- **Mask a score last.** If you divide a score of minus infinity by a temperature, the temperature's slope is NaN.
+- **A tape panics if you ask for a slope with respect to a constant,** and `max(x, 0)` is one where x is negative.
+- **A mode that wraps another must hand on each step's partials unchanged.** Dropping or reordering them gives a
+  wrong Hessian, with no warning.
+
+## Speed
+These are the times that bench/ gives on one machine, in plain evaluations of the same function. Forward mode's is
+for one direction, so a forward Jacobian takes that for each input.
+
+| Function | Inputs | Forward mode | Gradient | Hessian's product |
+|-|-|-|-|-|
+| All cheap arithmetic | 100 | 14 | 70 | 400 |
+| | 10,000 | 14 | 80 | 600 |
+| | 1,000,000 | 14 | 150 | 700 |
+| Mostly `exp` and `sin` | 100 | 5 | 10 | 45 |
+| | 10,000 | 5 | 11 | 60 |
+| | 1,000,000 | 5 | 20 | 80 |
+
+Plain evaluation of those functions is as fast as the same F64 code by hand. A plain `pow` takes about 1.4 times as
+long as F64's. `log_sum_exp` makes a list of its terms' shares in every mode, so a plain one takes from 3 times as
+long as a loop by hand, for 1,000 terms, to 5 times, for 2. Its time and memory are in proportion to its terms, even
+in a product.
+
+A gradient takes about 50 to 70 bytes for each operation and each input. An arithmetic operation takes about 10 ns
+while the tape is small, and twice that on a tape of hundreds of megabytes, mostly to get fresh memory from the
+system. A product takes four to seven times a gradient's time, and up to three times its memory. A Hessian takes less
+than a product's time for each input, and a product's memory besides the matrix.
+
+## Finding your way around
+| Where | What it has |
+|-|-|
+| autodiff.stet | The traits `Mode` and `Scalar`, and plain evaluation |
+| functions.stet, sums.stet | The built-in functions, and how to add one |
+| steps.stet, split_partials.stet | Their rules on overflow and on zeros, and partials that won't fit in an F64 |
+| forward.stet, reverse.stet, jacobian.stet | First derivatives |
+| curved_tape.stet, hessian.stet, wide_partials.stet | Second derivatives |
+| marks.stet, wide.stet | How a run knows its own numbers, and numbers with a wider exponent |
+| proofs/ | What's only there for the proofs, and is never built into your program |
+| tests/ and the other .tests files | The tests, by subject |
+| test/, bench/ | Scripts that check large inputs and costs, and the benchmark |
+
+## The fine print on proofs and tests
+### What is proved
+- *Values.* The claim covers all seven calls, for any sequence of built-in functions, constants and branches, except
+  that `min` and `max` count 0 and -0 as a tie. A primitive of your own has the value that you give it. A log-sum-exp's
+  is the formula in proofs/log_sum_exp_formula.stet, with REFERENCE.md's answers for a NaN, an infinity, and no terms
+  or only masked ones (proofs/proved.stet).
+- *The chain rule.* For any sequence of constants and primitives, each slope is the chain rule's sum in F64s, to the
+  last bit. That also holds for each step of your own Dual, and each sweep of your own Tape (proofs/proved.stet). But if
+  a partial is finite, not 0 and out of range, reverse mode uses wider arithmetic, which is only tested (wide.stet).
+- *Unused work and missing slopes.* A step that's on no path from an input to an output can't change a bit of that
+  slope, and with no path at all the slope is exactly 0. A slope is finite or NaN. It's NaN if it comes through a step
+  whose value is NaN, or whose partial isn't finite (proofs/laws.stet).
+- *Built-in functions.* For all operands, each takes
+  [the steps that REFERENCE.md lists](REFERENCE.md#how-many-steps-a-built-in-function-takes), and its first partials
+  are the formulas in proofs/partials.stet, or NaN if it overflows. In both modes, a primitive is a constant just if
+  all its operands are. It's only tested that no input is one, and that a log-sum-exp never overflows.
+- *A gradient's cost.* A primitive records at most one number, and one partial for each operand. A sweep takes one step
+  for each recorded partial, and a reverse Jacobian sweeps once for each output.
+- *Hessians.* A Hessian is square, and an input whose slope is NaN has NaN on the diagonal. A product has no infinite
+  entry either. Both calls run your function once. Besides what it would in a gradient, a step records at most three
+  partials for each operand, and two for each pair that it lists. A product then follows one direction, and a Hessian
+  one for each input. A direction adds up at most two terms for each of those partials (hessian.stet, curved_tape.stet).
+- *Numbers from another run.* A number carries a *mark* that says which run made it. A primitive never loses an
+  operand's mark, a tape, even a Hessian's, only records or sweeps numbers that have its own, and `Dual.slope()` never
+  reads a number that has a call's. It's only tested that each run gets a mark of its own, puts it on its inputs and
+  checks its result for it.
+
+### Where the proofs stop
+- For `hessian` and `hessian_product`, each step is proved to record what it would in a gradient, but the slopes and
+  entries that they return are only tested.
+- Nothing bounds the rounding or an underflow, or says that a slope isn't NaN, so the modes' answers can differ.
+- The formulas in proofs/ are the code's own. The proofs show that the code follows them, and not that they're right.
+- The claims are about sequences of steps, since they can't speak of every closure, and those on the built-in functions
+  are about one mode, which just lists its calls. They carry over to your function and to the other modes because
+  generic code can do nothing else with a mode, so long as it doesn't branch on `is_known_constant`.
   `forward_jacobian` also needs your function to do the same thing at each call.
-- The claims on cost count only what's listed above. They wouldn't see other work or memory, such as the two
-  sweeps that a Hessian or a product makes before it follows a direction.
+- The claims on cost count only what's listed above. They wouldn't see other work or memory, such as the two sweeps
+  that a Hessian or a product makes before it follows a direction.
 
-**Only tested**
-- That the built-in formulas are the right derivatives, and the rules for kinks and domains. Each function
-  is compared with slopes measured from its values, and `sum` with exact ones. At extreme operands, they're
-  compared with scaling laws, logarithms or a few known answers.
-- That a quotient or a power never spoils a slope that's in range. Operands and slopes of every size are
-  compared with products whose exponents can't overflow.
-- That finite terms give a finite log-sum-exp, whose shares add up to 1, since the prover can't bound `exp` or
-  `log1p`. Terms of every size are tried, and test/large.stet has a million. The random programs below compare
-  its value and both orders of partials with the textbook's. Random hidden Markov models are compared with the
-  same models with their masked terms left out.
-- That valid calls return, that rounding stays small, and that a slope is NaN only where it should be. Both
-  modes are compared with the chain rule on random programs, which include kinks, branches and NaNs.
-- That second derivatives are the chain rule's, and NaN just where it has no answer, that a product agrees with
-  the Hessian, and that the slopes beside them are a gradient's. They're compared with the chain rule on random
-  programs, and each function's with changes measured from its slopes. Quotients, powers, roots and logarithms
-  are also tried at operands of every size.
-- That a step that overflows has no second partials. Each kind is tried at the edges of F64's range.
-- A gradient's time. test/cost.stet compares it with an evaluation's, for up to 5,000 inputs, with and
-  without extreme quotients, and a product's with them. test/large.stet takes each with a million inputs.
-- The refusals below.
-
-**Checked as it runs,** by a panic
-- A call refuses a result that depends on a number from a call that it's inside, from one that was inside
-  it, from another column of the same `forward_jacobian`, or from a Tape or a Dual that you made. None of
-  that depends on a hash. It also refuses one from a call at another point, which it knows by a 56-bit hash.
-  A constant can be used anywhere. `hessian` and `hessian_product` don't share numbers with the other calls,
-  even at the same point.
-- `Dual.slope()` is for Duals that you made, and refuses a number that depends on a call's input.
-- A Tape that you made refuses any call's number. Other numbers that a tape didn't record are refused by a
-  64-bit hash of how they were made. The exception is a twin of its own: one at the same position, made by
-  the same steps from equal inputs. It takes that for its own.
-- Likewise, a Dual from an earlier call at the same point counts as this call's. Nothing tells apart the
-  Duals that you make yourself, so they all move together.
-- A call refuses to start if it's inside more than 100 others.
-- `hessian` and `hessian_product` refuse a primitive's repeated pair or missing operand, and a product refuses a
-  direction of the wrong length.
-- A tape refuses to give a slope with respect to a constant.
-- `forward_jacobian` refuses a function whose number of outputs changes between runs, or any of whose values
-  does. There's no tolerance, but any two NaNs count as the same, and so do 0 and -0. It doesn't notice a
-  change that leaves every value the same.
+### How the rest is tested
+- Each function's slopes are compared with changes measured from its values, or for `sum` with exact ones, and its
+  second derivatives with changes measured from its slopes. At extreme operands, slopes are compared with scaling laws,
+  logarithms or a few known answers.
+- Both modes, Hessians and products are compared with the textbook's chain rule on random programs, which include
+  kinks, branches, NaNs and log-sum-exps. Random hidden Markov models are compared with the same models with their
+  masked terms left out.
+- Quotients, powers, roots and logarithms are tried at operands of every size, against products whose exponents can't
+  overflow. Log-sum-exp is tried at terms of every size, since the prover can't bound `exp` or `log1p`. Each kind of
+  step is tried at the edges of F64's range, to see that an overflow has no second partials.
+- test/cost.stet times gradients and products of up to 5,000 inputs, and test/large.stet runs them with a million.

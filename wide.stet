@@ -26,7 +26,7 @@ pub fn Wide.narrowed(self) -> F64 {
   if @exponent == 0 { @fraction } else { @fraction.ldexp(@exponent) }
 }
 
-// The range that README.md's promises are about. It stops some 18 digits short of F64's at each
+// The range that REFERENCE.md's promises are about. It stops some 18 digits short of F64's at each
 // end.
 fn is_in_range(x: F64) -> Bool { 1e-290 <= x.abs() <= 1e290 }
 

@@ -9,7 +9,7 @@ import ./helpers { are_identical, are_same, differentiate, is_same }
 import ../proofs/operations { Operation, apply, plain_value }
 import ../proofs/programs { Step, run }
 
-// A table of derivatives, with the README's choices at kinks. Each entry pairs an operand's
+// A table of derivatives, with REFERENCE.md's choices at kinks. Each entry pairs an operand's
 // position with its partial derivative.
 fn textbook_partials(operation: Operation, i: Size, j: Size, values: [F64]) -> List<(Size, F64)> {
   (a, b) = (values[i], values[j])
@@ -219,7 +219,7 @@ fn mixed(i: Size, j: Size, terms: [F64]) -> SecondPartials {
   terms.flat_map(term => [(i, j, term), (j, i, term)])
 }
 
-// A table of second derivatives, with the choices of README.md and NOTES.md.
+// A table of second derivatives, with the choices of REFERENCE.md and NOTES.md.
 fn textbook_second_partials(
   operation: Operation,
   i: Size,

@@ -1,5 +1,4 @@
-// Slopes that rounding or F64's range takes away, perhaps in just one mode. README.md warns of
-// each.
+// Slopes that rounding or F64's range takes away, perhaps in just one mode.
 
 import autodiff { Mode }
 import ./helpers { Function, are_right, in_every_call }

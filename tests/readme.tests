@@ -1,6 +1,52 @@
-// README.md's examples of second derivatives and log-sum-exp, as they're written there.
+// The examples in README.md and REFERENCE.md, as they're written there.
 
 import autodiff { Mode, Scalar }
+import system { FakeStdout }
+
+const readme: Str = embed "../README.md"
+const reference: Str = embed "../REFERENCE.md"
+const this_file: Str = embed "readme.tests"
+
+test "every example is in this file" {
+  blocks = each(readme, reference).split_text("```stet\n").list()[1..]
+  expect not blocks.is_empty()
+  for block in blocks {
+    code = block.cut_text("```").0.replace("local/autodiff", "autodiff")
+    for paragraph in code.split_text("\n\n") { expect this_file.contains(paragraph) }
+  }
+}
+
+test "the first program prints what README.md says" {
+  var stdout = FakeStdout.new()
+  with Console = edit stdout { main() }
+  expect readme.contains("It prints `{stdout.out.utf8_lossy().trim_end()}`")
+}
+
+// x²y + sin x
+fn height<M: Mode>(edit m: M, inputs: [M.Number]) -> M.Number {
+  (x, y) = (inputs[0], inputs[1])
+  m.add(m.mul(m.square(x), y), m.sin(x))
+}
+
+fn main() {
+  found = autodiff.gradient(height, [0.0, 3.0])
+  Console.print("The value is {found.value}, and the slopes are {found.slopes}.")
+}
+
+fn miss<M: Mode>(edit m: M, xs: [M.Number], target: F64) -> M.Number {
+  m.square(m.offset(height(edit m, xs), -target))
+}
+
+expect autodiff.evaluate(height, [0.0, 3.0]) == 0.0
+expect autodiff.derivative((edit m, x) => m.powi(x, 3), 2.0).slope == 12.0
+expect autodiff.gradient((edit m, xs) => miss(edit m, xs, 5.0), [0.0, 3.0]).slopes == [-10.0, 0.0]
+
+fn cube_root<M: Mode>(edit m: M, x: M.Number) -> M.Number {
+  root = x.value().cbrt()
+  m.primitive(root, [(x, 1.0 / (3.0 * root * root))])
+}
+
+expect autodiff.derivative(cube_root, 8.0).slope == 1.0 / 12.0
 
 // u v²
 fn drag<M: Mode>(edit m: M, inputs: [M.Number]) -> M.Number {
@@ -56,4 +102,17 @@ test "a classifier's loss" {
   expect found.value.is_near(F64(2).ln(), 1e-12)
   expect found.slopes == [-0.5, 0.5, 0.0]
   expect found.rows == [[0.25, -0.25, 0.0], [-0.25, 0.25, 0.0], [0.0, 0.0, 0.0]]
+}
+
+test "a tape can be asked about any number on it" {
+  var tape = autodiff.Tape()
+  (x, y) = (tape.input(0.0), tape.input(3.0))
+  output = height(edit tape, [x, y])
+  expect tape.slopes(output, [x, y]) == [1.0, 0.0]
+}
+
+test "dual numbers give the slope in any direction" {
+  var forward = autodiff.Forward {}
+  output = height(edit forward, [autodiff.Dual(0.0, rate: 2.0), autodiff.Dual(3.0, rate: -1.0)])
+  expect output.slope() == 2.0
 }
