@@ -559,3 +559,17 @@ test "a constant with a number's value can be kept from run to run" {
 fn times_first_seen<M: Mode>(edit m: M, xs: [M.Number], edit cache: M.Number?) -> M.Number {
   m.mul(xs[1], cached(edit cache, m.constant(xs[0].value())))
 }
+
+// What can't be told from a run's own numbers, as README.md warns.
+
+test "a Dual from an earlier call at the same point counts as this call's" {
+  var cache: Dual? = none
+  _ = derivative((edit m, x) => cached(edit cache, m.square(x)), 1.0)
+  expect derivative((edit m, y) => m.add(cached(edit cache, y), y), 1.0).slope == 3.0
+}
+
+test "a tape takes another's equal input for its own" {
+  var tape = Tape(), other = Tape()
+  square = tape.square(tape.input(3.0))
+  expect tape.slopes(square, [other.input(3.0)]) == [6.0]
+}

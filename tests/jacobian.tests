@@ -86,6 +86,12 @@ test "forward mode refuses a change in only its last run and its last output" {
   })
 }
 
+test "it misses a change that leaves the values the same, as README.md warns" {
+  var k = 0.0
+  expect forward_jacobian((edit m, xs) => growing(edit m, xs, edit k), [0.0, 0.0]).rows
+    == [[1.0, 2.0]]
+}
+
 test "a value that's NaN in every run hasn't changed" {
   found = forward_jacobian((edit m, xs) => [m.ln(xs[0]), m.mul(xs[0], xs[1])], [-1.0, 3.0])
   expect are_same(found.values, [F64.nan(), -3.0])

@@ -1,9 +1,14 @@
 // Slopes that rounding or F64's range takes away, perhaps in just one mode.
 
 import autodiff { Mode }
-import ./helpers { Function, are_right, in_every_call }
+import ./helpers { BuiltIn, Function, are_right, expect_hessian, in_every_call }
 
-type Example = cancelled_then_added | steep_softplus | arctangent | twice_inverted
+type Example =
+  | cancelled_then_added
+  | steep_softplus
+  | arctangent
+  | twice_inverted
+  | sum_of_exponentials
 
 Example is Function {
   fn of<M: Mode>(self, edit m: M, xs: [M.Number]) -> M.Number {
@@ -12,6 +17,7 @@ Example is Function {
       :cancelled_then_added => m.add(m.scale(m.sub(x, x), 1e20), x)
       :steep_softplus => m.log1p(m.exp(m.scale(x, 100.0)))
       :arctangent => m.atan(x)
+      :sum_of_exponentials => m.exp(m.log_sum_exp(xs))
       :twice_inverted => m.div(m.constant(1.0), m.div(m.constant(1.0), x))
     }
   }
@@ -37,4 +43,13 @@ test "only reverse mode keeps a slope that leaves F64's range" {
 
 test "another function's partial can underflow in both modes" {
   expect_by_mode(:arctangent, 1e200, forward: 0.0, backward: 0.0)
+}
+
+test "so can a log-sum-exp's share" {
+  expect in_every_call(Example.sum_of_exponentials, [700.0, -50.0]).agreed().slopes[1] == 0.0
+}
+
+test "rounding can leave a convex function's Hessian with a negative eigenvalue" {
+  share = 4.248354255291589e-18
+  expect_hessian(BuiltIn.log_sum_exp, [40.0, 0.0], [0.0, -share, -share, share])
 }
